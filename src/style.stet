@@ -1,0 +1,207 @@
+// Writes numbers as text, such as 4A, iv or Bc, and reads them back.
+//
+// A suffix is always in the other case than its numeral. Otherwise "II" could be 2, or 1 with the
+// ninth suffix. So each number is first written with a lower-case numeral and an upper-case suffix,
+// and the capital styles then swap the cases.
+
+import ./number { Number, Whole, is_suffix }
+
+pub type Numerals = digits | letters | roman
+
+pub table Style | numerals: Numerals | is_capital: Bool {
+  arabic        | :digits            | false
+  lower_letters | :letters           | false
+  upper_letters | :letters           | true
+  lower_roman   | :roman             | false
+  upper_roman   | :roman             | true
+}
+
+pub fn Style.write(self, number: Number) -> Text {
+  claim stands_for(self, result.bytes, number)
+
+  numeral = write_whole(@numerals, number.whole)
+  suffix = number.suffix.map(digit => if digit == 0 { u8('Z') } else { 'A' + digit - 1 })
+  spec front = numeral
+  bytes = numeral + suffix
+  prove (bytes.find_where(byte => byte is 'A'..='Z') else bytes.size) == front.size
+  prove bytes[..front.size] == front
+  prove bytes[front.size..].map(suffix_digit) == number.suffix
+  spec uncased = bytes
+  cased = if @is_capital { bytes.map(swap_case) } else { bytes }
+  prove if @is_capital { cased.map(swap_case) == uncased }
+  cased.into_text() else panic("numerals and suffixes are ASCII")
+}
+
+// Returns none unless the text is exactly what `write` gives, so "04" and "iiii" aren't numbers.
+pub fn Style.read(self, text: Str) -> Number? {
+  claim if result is some(number) { @write(number) == text }
+
+  bytes = if @is_capital { text.bytes.map(swap_case) } else { copy text.bytes }
+  end = bytes.find_where(byte => byte is 'A'..='Z') else bytes.size
+  whole = try read_whole(@numerals, bytes[..end])
+  suffix = bytes[end..].map(suffix_digit)
+  if not is_suffix(suffix) or (whole == 0 and suffix.is_empty()) { return none }
+
+  number = Number { whole, suffix }
+  if @write(number) == text { number } else { none }
+}
+
+// Different numbers never look the same.
+pub proof fn writing_is_unambiguous(style: Style, a: Number, b: Number) {
+  claim if style.write(a) == style.write(b) { a == b }
+}
+
+fn swap_case(byte: u8) -> u8 {
+  match byte {
+    'a'..='z' => byte - 32
+    'A'..='Z' => byte + 32
+    else => byte
+  }
+}
+
+// Any other byte is read as a 0. It's then written back as Z, so `read` refuses it.
+fn suffix_digit(letter: u8) -> u8 {
+  if letter is 'A'..='Y' { letter - 'A' + 1 } else { 0 }
+}
+
+// Letters and Roman numerals have no zero, so they borrow the digit.
+fn write_whole(numerals: Numerals, whole: Whole) -> List<u8> {
+  claim result.all(byte => byte is '0'..='9' | 'a'..='z')
+  claim value(numerals, result) == whole
+
+  if whole == 0 { return ['0'] }
+  match numerals {
+    :digits => copy "{whole}".bytes
+    :letters => write_letters(whole)
+    :roman => write_roman(whole)
+  }
+}
+
+fn read_whole(numerals: Numerals, numeral: [u8]) -> Whole? {
+  if numeral == "0".bytes { return 0 }
+  match numerals {
+    :digits => Whole.of(try numeral.to_int())
+    :letters => read_letters(numeral)
+    :roman => read_roman(numeral)
+  }
+}
+
+// After z come aa, ab and so on, as in a spreadsheet's columns.
+fn write_letters(whole: Whole) -> List<u8> {
+  claim result.all(byte => byte is 'a'..='z')
+  claim letters_value(result) == whole
+  claim terminates
+
+  if whole == 0 { return [] }
+  write_letters((whole - 1) / 26) + ['a' + u8((whole - 1) % 26)]
+}
+
+fn read_letters(numeral: [u8]) -> Whole? {
+  var whole: Whole = 0
+  for letter in numeral {
+    if letter is not 'a'..='z' { return none }
+    whole = try (try whole.checked_mul(26)).checked_add(Int(letter - 'a') + 1)
+  }
+
+  whole
+}
+
+table roman_worth(letter: u8) -> Int {
+  'i'  => 1
+  'v'  => 5
+  'x'  => 10
+  'l'  => 50
+  'c'  => 100
+  'd'  => 500
+  'm'  => 1000
+  else => 0
+}
+
+// Each letter but i, and the one that may stand before it to be subtracted, as in "cm".
+const roman_pairs: [(u8, u8); 6] = [
+  ('c', 'm'),
+  ('c', 'd'),
+  ('x', 'c'),
+  ('x', 'l'),
+  ('i', 'x'),
+  ('i', 'v'),
+]
+
+// There's no larger letter than m, so 4000 is mmmm.
+fn write_roman(whole: Whole) -> List<u8> {
+  claim result.all(byte => byte is 'a'..='z')
+  claim roman_value(result) == whole
+
+  var numeral = List<u8>(), rest = whole
+  for at, (small, large) in roman_pairs {
+    invariant numeral.all(byte => byte is 'a'..='z') and roman_value(numeral) + rest == whole
+    invariant if numeral.last() is some(last) {
+      roman_worth(last) >= if at < 6 { roman_worth(roman_pairs[at].1) } else { 1 }
+    }
+
+    while rest >= roman_worth(large) {
+      invariant numeral.all(byte => byte is 'a'..='z') and roman_value(numeral) + rest == whole
+      invariant if numeral.last() is some(last) { roman_worth(last) >= roman_worth(large) }
+
+      numeral.push(large)
+      rest -= roman_worth(large)
+    }
+
+    if rest >= roman_worth(large) - roman_worth(small) {
+      numeral.push(small)
+      numeral.push(large)
+      rest -= roman_worth(large) - roman_worth(small)
+    }
+  }
+
+  while rest > 0 {
+    invariant numeral.all(byte => byte is 'a'..='z') and roman_value(numeral) + rest == whole
+    invariant if numeral.last() is some(last) { roman_worth(last) >= 1 }
+
+    numeral.push('i')
+    rest -= 1
+  }
+
+  numeral
+}
+
+fn read_roman(numeral: [u8]) -> Whole? {
+  var whole = 0
+  for at, letter in numeral {
+    worth = roman_worth(letter)
+    is_subtracted = numeral.get(at + 1) is some(next) and worth < roman_worth(next)
+    whole += if is_subtracted { -worth } else { worth }
+  }
+
+  Whole.of(whole)
+}
+
+// How a reader takes a written number. It's used by the proofs alone.
+pub spec fn stands_for(style: Style, text: [u8], number: Number) -> Bool {
+  bytes = if style.is_capital { text.map(swap_case) } else { text }
+  end = bytes.find_where(byte => byte is 'A'..='Z') else bytes.size
+  value(style.numerals, bytes[..end]) == number.whole
+    and bytes[end..].map(suffix_digit) == number.suffix
+}
+
+spec fn value(numerals: Numerals, numeral: [u8]) -> Int {
+  if numeral == ['0'] { return 0 }
+  match numerals {
+    :digits => parsed_int(numeral) else 0
+    :letters => letters_value(numeral)
+    :roman => roman_value(numeral)
+  }
+}
+
+spec fn letters_value(numeral: [u8]) -> Int {
+  last = numeral.last() else return 0
+  letters_value(numeral[..numeral.size - 1]) * 26 + last - 'a' + 1
+}
+
+// A letter that turns out to stand before a larger one was added, so it's taken off twice.
+spec fn roman_value(numeral: [u8]) -> Int {
+  last = numeral.last() else return 0
+  front = numeral[..numeral.size - 1]
+  before = if front.last() is some(letter) { roman_worth(letter) } else { 0 }
+  roman_value(front) + roman_worth(last) - if before < roman_worth(last) { 2 * before } else { 0 }
+}
