@@ -93,6 +93,8 @@ fn write_letters(whole: Whole) -> List<u8> {
   claim terminates
 
   if whole == 0 { return [] }
+
+  // allow(deep-input): each call divides by 26, so an Int needs at most 14.
   write_letters((whole - 1) / 26) + ['a' + u8((whole - 1) % 26)]
 }
 
