@@ -1,0 +1,33 @@
+// A counter, and how it builds a label from a number and the label of its scope.
+
+import ./number { Number }
+import ./style { Style }
+
+// How the third node in scope 2 is labeled: 3, 2.3, 2-3 or 2(3).
+pub table Form | separator: Str | open: Str | close: Str {
+  plain        | ""             | ""        | ""
+  dotted       | "."            | ""        | ""
+  dashed       | "-"            | ""        | ""
+  bracketed    | ""             | "("       | ")"
+}
+
+pub data Counter {
+  // The kinds of node that advance it. References call a node by its kind, as in "clause 4".
+  kinds: List<Text>,
+  style: Style = :arabic,
+  form: Form = :plain,
+
+  // It starts again in each node of these kinds. The nearest one around a node is that node's
+  // scope, and if there's none, the document is.
+  restarts_in: List<Text> = [],
+}
+
+// The stem is the label that this one extends, as 4(2)(b) extends 4(2).
+pub fn Counter.label(self, stem: Str?, number: Number) -> Text {
+  own = "{@form.open}{@style.write(number)}{@form.close}"
+  if stem is some(front) { "{front}{@form.separator}{own}" } else { own }
+}
+
+pub proof fn labels_differ(counter: Counter, stem: Str?, a: Number, b: Number) {
+  claim if counter.label(stem, a) == counter.label(stem, b) { a == b }
+}

@@ -1,0 +1,21 @@
+test "several kinds can share a counter" {
+  scheme =
+    Scheme([Counter { kinds: ["chapter"] }, Counter { kinds: ["theorem", "lemma"] }], ["text"])
+  expect scheme.counter_of("theorem") == 1 and scheme.counter_of("lemma") == 1
+  expect scheme.knows("text") and scheme.counter_of("text") is none
+  expect not scheme.knows("figure")
+}
+
+test "a kind is listed only once" {
+  clause = Counter { kinds: ["clause"] }
+  expect Scheme([clause, clause]) fails :repeated_kind("clause")
+  expect Scheme([clause], ["clause"]) fails :repeated_kind("clause")
+}
+
+test "a counter restarts only in a kind that's numbered" {
+  kind = each("list", "misspelled")
+  expect Scheme(
+    [Counter { kinds: ["item"], restarts_in: [kind] }],
+    ["list"],
+  ) fails :unnumbered_scope(_)
+}
