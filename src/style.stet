@@ -6,20 +6,12 @@
 
 import ./number { Number, Whole, is_suffix }
 
-pub type Numerals = digits | letters | roman
+pub type Style = arabic | lower_letters | upper_letters | lower_roman | upper_roman
 
-pub table Style | numerals: Numerals | is_capital: Bool {
-  arabic        | :digits            | false
-  lower_letters | :letters           | false
-  upper_letters | :letters           | true
-  lower_roman   | :roman             | false
-  upper_roman   | :roman             | true
-}
-
-pub fn Style.write(self, number: Number) -> Text {
+internal fn Style.write(self, number: Number) -> Text {
   claim stands_for(self, result.bytes, number)
 
-  numeral = write_whole(@numerals, number.whole)
+  numeral = write_whole(self, number.whole)
   suffix = number.suffix.map(digit => if digit == 0 { u8('Z') } else { 'A' + digit - 1 })
   spec front = numeral
   bytes = numeral + suffix
@@ -27,18 +19,18 @@ pub fn Style.write(self, number: Number) -> Text {
   prove bytes[..front.size] == front
   prove bytes[front.size..].map(suffix_digit) == number.suffix
   spec uncased = bytes
-  cased = if @is_capital { bytes.map(swap_case) } else { bytes }
-  prove if @is_capital { cased.map(swap_case) == uncased }
+  cased = if @is_capital() { bytes.map(swap_case) } else { bytes }
+  prove if @is_capital() { cased.map(swap_case) == uncased }
   cased.into_text() else panic("numerals and suffixes are ASCII")
 }
 
 // Returns none unless the text is exactly what `write` gives, so "04" and "iiii" aren't numbers.
-pub fn Style.read(self, text: Str) -> Number? {
+internal fn Style.read(self, text: Str) -> Number? {
   claim if result is some(number) { @write(number) == text }
 
-  bytes = if @is_capital { text.bytes.map(swap_case) } else { copy text.bytes }
+  bytes = if @is_capital() { text.bytes.map(swap_case) } else { copy text.bytes }
   end = bytes.find_where(byte => byte is 'A'..='Z') else bytes.size
-  whole = try read_whole(@numerals, bytes[..end])
+  whole = try read_whole(self, bytes[..end])
   suffix = bytes[end..].map(suffix_digit)
   if not is_suffix(suffix) or (whole == 0 and suffix.is_empty()) { return none }
 
@@ -50,6 +42,8 @@ pub fn Style.read(self, text: Str) -> Number? {
 pub proof fn writing_is_unambiguous(style: Style, a: Number, b: Number) {
   claim if style.write(a) == style.write(b) { a == b }
 }
+
+fn Style.is_capital(self) -> Bool { self is :upper_letters | :upper_roman }
 
 fn swap_case(byte: u8) -> u8 {
   match byte {
@@ -65,24 +59,24 @@ fn suffix_digit(letter: u8) -> u8 {
 }
 
 // Letters and Roman numerals have no zero, so they borrow the digit.
-fn write_whole(numerals: Numerals, whole: Whole) -> List<u8> {
+fn write_whole(style: Style, whole: Whole) -> List<u8> {
   claim result.all(byte => byte is '0'..='9' | 'a'..='z')
-  claim value(numerals, result) == whole
+  claim value(style, result) == whole
 
   if whole == 0 { return ['0'] }
-  match numerals {
-    :digits => copy "{whole}".bytes
-    :letters => write_letters(whole)
-    :roman => write_roman(whole)
+  match style {
+    :arabic => copy "{whole}".bytes
+    :lower_letters | :upper_letters => write_letters(whole)
+    :lower_roman | :upper_roman => write_roman(whole)
   }
 }
 
-fn read_whole(numerals: Numerals, numeral: [u8]) -> Whole? {
+fn read_whole(style: Style, numeral: [u8]) -> Whole? {
   if numeral == "0".bytes { return 0 }
-  match numerals {
-    :digits => Whole.of(try numeral.to_int())
-    :letters => read_letters(numeral)
-    :roman => read_roman(numeral)
+  match style {
+    :arabic => Whole.of(try numeral.to_int())
+    :lower_letters | :upper_letters => read_letters(numeral)
+    :lower_roman | :upper_roman => read_roman(numeral)
   }
 }
 
@@ -180,18 +174,17 @@ fn read_roman(numeral: [u8]) -> Whole? {
 
 // How a reader takes a written number. It's used by the proofs alone.
 pub spec fn stands_for(style: Style, text: [u8], number: Number) -> Bool {
-  bytes = if style.is_capital { text.map(swap_case) } else { text }
+  bytes = if style.is_capital() { text.map(swap_case) } else { text }
   end = bytes.find_where(byte => byte is 'A'..='Z') else bytes.size
-  value(style.numerals, bytes[..end]) == number.whole
-    and bytes[end..].map(suffix_digit) == number.suffix
+  value(style, bytes[..end]) == number.whole and bytes[end..].map(suffix_digit) == number.suffix
 }
 
-spec fn value(numerals: Numerals, numeral: [u8]) -> Int {
+spec fn value(style: Style, numeral: [u8]) -> Int {
   if numeral == ['0'] { return 0 }
-  match numerals {
-    :digits => parsed_int(numeral) else 0
-    :letters => letters_value(numeral)
-    :roman => roman_value(numeral)
+  match style {
+    :arabic => parsed_int(numeral) else 0
+    :lower_letters | :upper_letters => letters_value(numeral)
+    :lower_roman | :upper_roman => roman_value(numeral)
   }
 }
 

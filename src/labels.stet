@@ -1,0 +1,43 @@
+// Gives every part of an outline its label.
+
+import ./counter { Counter }
+import ./number { Number }
+import ./outline { Outline }
+import ./scheme { Scheme }
+import ./series { Slot, assign }
+
+pub type Labeled {
+  pub readonly scheme: Scheme,
+  pub readonly outline: Outline,
+
+  // These have one item for each of the outline's parts.
+  pub readonly numbers: List<Number>,
+  pub readonly labels: List<Text>,
+}
+
+pub fn Labeled.new(take scheme: Scheme, take outline: Outline) -> Labeled {
+  slots = outline.parts.map(part => Slot { series: part.series })
+  numbers = assign(slots) catch _ { panic("nothing is frozen") }
+
+  var labels = List<Text>()
+  for at, part in outline.parts {
+    counter = scheme.counters[part.series.counter]
+    stem = counter.stem_in(part.series.scope).map(scope => labels[scope][..])
+    labels.push(counter.label(stem, numbers[at]))
+  }
+
+  Labeled { scheme, outline, numbers, labels }
+}
+
+pub fn Labeled.label(self, id: Str) -> Str? { @labels[try @outline.find(id)] }
+
+pub fn Labeled.counter(self, at: Size) -> read Counter {
+  @scheme.counters[@outline.parts[at].series.counter]
+}
+
+// A bracketed label can do without its stem, as 4(2)(b) becomes (b). No reader would take 3 for
+// 2.3.
+pub fn Labeled.short_label(self, at: Size) -> Text {
+  counter = @counter(at)
+  if counter.form == :bracketed { counter.label(none, @numbers[at]) } else { @labels[at] }
+}

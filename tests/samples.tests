@@ -1,0 +1,50 @@
+// Schemes and helpers that the other tests share.
+
+import numbering { Counter, Numbering, Row, Scheme }
+
+pub fn contract() -> Scheme {
+  counters = [
+    Counter { kinds: ["Part"], style: :upper_roman },
+    Counter { kinds: ["Schedule"] },
+    Counter { kinds: ["clause"], restarts_in: ["Schedule"] },
+    Counter { kinds: ["subclause"], form: :bracketed, restarts_in: ["clause"] },
+    Counter {
+      kinds: ["paragraph"],
+      style: :lower_letters,
+      form: :bracketed,
+      restarts_in: ["clause", "subclause"],
+    },
+    Counter {
+      kinds: ["condition"],
+      style: :lower_letters,
+      form: :bracketed,
+      restarts_in: ["clause"],
+    },
+  ]
+
+  Scheme(counters, unnumbered: ["text"])
+}
+
+pub fn manual() -> Scheme {
+  counters = [
+    Counter { kinds: ["chapter"] },
+    Counter { kinds: ["appendix"] },
+    Counter { kinds: ["section"], form: :dotted, restarts_in: ["chapter", "appendix", "section"] },
+    Counter { kinds: ["theorem", "lemma"], form: :dotted, restarts_in: ["chapter"] },
+    Counter { kinds: ["figure"], form: :dashed, restarts_in: ["chapter", "appendix"] },
+    Counter { kinds: ["note"], restarts_in: ["chapter"] },
+    Counter { kinds: ["step"], form: :bracketed, restarts_in: ["section", "step"] },
+  ]
+
+  Scheme(counters, unnumbered: ["text"])
+}
+
+// Each line is a node's kind and its id, indented to its depth.
+pub fn rows(outline: Str) -> List<Row> {
+  outline.lines().map(line => {
+    (kind, id) = line.trim().cut(' ')
+    Row { id: id else panic("a line needs an id"), kind, depth: line.size - line.trim_start().size }
+  })
+}
+
+pub fn listed(numbers: Numbering) -> Text { numbers.labels().values().join(" ") }
