@@ -3,6 +3,7 @@
 pub module
 
 import ./src/counter
+import ./src/frozen as freezing
 import ./src/labels { Labeled }
 import ./src/outline { Outline }
 import ./src/scheme as schemes
@@ -16,13 +17,16 @@ pub type Row = outline.Row
 
 pub type SchemeError = schemes.SchemeError
 pub type OutlineError = outline.OutlineError
+pub type FrozenError = freezing.FrozenError
 
 // One edition of a document, with a label for each node whose kind has a counter.
 pub type Numbering { labeled: Labeled }
 
-// Numbers a tree that's given as rows, in reading order.
-pub fn Numbering.of_rows(scheme: Scheme, rows: [Row]) -> Numbering fails OutlineError {
-  Numbering { labeled: Labeled(scheme, Outline(scheme, rows)) }
+// Numbers a tree that's given as rows, in reading order. `frozen` has the labels that must be kept,
+// by their nodes' ids, as `labels` returned them for an earlier edition.
+pub fn Numbering.of_rows(scheme: Scheme, rows: [Row], frozen: Map<Text, Text> = Map()) -> Numbering
+    fails OutlineError | FrozenError {
+  Numbering { labeled: Labeled(scheme, Outline(scheme, rows), frozen) }
 }
 
 // Returns a node's label, such as "4(2)(b)", or none if no numbered node has that id.

@@ -32,6 +32,22 @@ internal fn Counter.label(self, stem: Str?, number: Number) -> Text {
   if stem is some(front) { "{front}{@form.separator}{own}" } else { own }
 }
 
+// Takes a label apart, or returns none if this counter couldn't have made it.
+internal fn Counter.split(self, label: Str, has_stem: Bool) -> (Str?, Number)? {
+  claim if result is some((stem, number)) {
+    (stem is not none) == has_stem and @label(stem, number) == label
+  }
+
+  // The numeral follows the last separator or bracket.
+  front = try label.strip_suffix(@form.close)
+  start = (front.bytes.find_last_where(byte => byte is '.' | '-' | '(') else -1) + 1
+  number = try @style.read(front[start..])
+
+  joint = "{@form.separator}{@form.open}"
+  stem: Str? = if has_stem { try front[..start].strip_suffix(joint) } else { none }
+  if @label(stem, number) == label { (stem, number) } else { none }
+}
+
 pub proof fn labels_differ(counter: Counter, stem: Str?, a: Number, b: Number) {
   claim if counter.label(stem, a) == counter.label(stem, b) { a == b }
 }

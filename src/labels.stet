@@ -1,6 +1,7 @@
 // Gives every part of an outline its label.
 
 import ./counter { Counter }
+import ./frozen { FrozenError, Pin, pin_all }
 import ./number { Number }
 import ./outline { Outline }
 import ./scheme { Scheme }
@@ -15,9 +16,17 @@ pub type Labeled {
   pub readonly labels: List<Text>,
 }
 
-pub fn Labeled.new(take scheme: Scheme, take outline: Outline) -> Labeled {
-  slots = outline.parts.map(part => Slot { series: part.series })
-  numbers = assign(slots) catch _ { panic("nothing is frozen") }
+pub fn Labeled.new(take scheme: Scheme, take outline: Outline, frozen: Map<Text, Text>) -> Labeled
+    fails FrozenError {
+  pins = pin_all(scheme, outline, frozen)
+  var slots = List<Slot>()
+  for at, part in outline.parts {
+    slots.push(Slot { series: part.series, frozen: pins[at]?.number })
+  }
+
+  numbers = assign(slots) catch clash {
+    fail :out_of_order(source(pins, clash.earlier), source(pins, clash.later))
+  }
 
   var labels = List<Text>()
   for at, part in outline.parts {
@@ -27,6 +36,10 @@ pub fn Labeled.new(take scheme: Scheme, take outline: Outline) -> Labeled {
   }
 
   Labeled { scheme, outline, numbers, labels }
+}
+
+fn source(pins: [Pin?], at: Size) -> Text {
+  pins[at]?.source else panic("only frozen parts can be out of order")
 }
 
 pub fn Labeled.label(self, id: Str) -> Str? { @labels[try @outline.find(id)] }

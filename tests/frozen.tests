@@ -1,0 +1,66 @@
+import numbering { Numbering }
+import ./samples { contract, listed, manual, rows }
+
+// The frozen labels are written as "id=label id=label".
+fn labels(pairs: Str) -> Map<Text, Text> {
+  var by_id = Map<Text, Text>()
+  for pair in pairs.words() {
+    (id, label) = pair.cut('=')
+    by_id[id] = label else panic("a pair needs a label")
+  }
+
+  by_id
+}
+
+fn amended(outline: Str, frozen: Str) -> Text {
+  listed(Numbering.of_rows(contract(), rows(outline), labels(frozen)))
+}
+
+const four_clauses = "clause a\nclause b\nclause c\nclause d"
+const nested = "clause new\nclause a\n subclause b\n  paragraph c\n  paragraph d\n  paragraph e"
+
+test "new nodes fit between frozen ones" {
+  expect amended(four_clauses, "a=4 d=5") == "4 4A 4B 5"
+  expect amended(four_clauses, "a=4 d=6") == "4 5 5A 6"
+  expect amended(four_clauses, "a=4 c=4A") == "4 4ZA 4A 5"
+  expect amended(four_clauses, "a=4A c=4B") == "4A 4AA 4B 5"
+  expect amended(four_clauses, "c=1") == "0A 0B 1 2"
+  expect amended(four_clauses, "c=100") == "1 2 100 101"
+  expect amended("Part a\nPart b\nPart c", "a=IV c=V") == "IV IVa V"
+}
+
+test "freezing a label freezes the labels that it's built on" {
+  expect amended(nested, "c=1(2)(a) e=1(2)(b)") == "0A 1 1(2) 1(2)(a) 1(2)(aA) 1(2)(b)"
+  outline = rows("chapter new\nchapter a\n figure b\n section c\n  section d")
+  expect listed(Numbering.of_rows(manual(), outline, labels("b=1-3 d=1.2A.7")))
+    == "0A 1 1-3 1.2A 1.2A.7"
+}
+
+test "frozen labels that are out of order are refused" {
+  expect amended(four_clauses, "a=5 d=4") fails :out_of_order("a", "d")
+  expect amended(four_clauses, "b=4 c=4") fails :out_of_order("b", "c")
+  expect amended(four_clauses, "a=4A b=4ZA") fails :out_of_order("a", "b")
+  expect amended(nested, "new=2 d=1(1)(a)") fails :out_of_order("new", "d")
+}
+
+test "order is by number and within a scope, and not by spelling" {
+  expect amended("clause a\nclause b\nPart c\nPart d", "a=9 b=10 c=V d=IX") == "9 10 V IX"
+  expect amended("clause a\nSchedule s\n clause b\nclause c", "a=4 b=4 c=5") == "4 1 4 5"
+}
+
+test "a frozen node can't move to where its label would be wrong" {
+  expect amended(nested, "a=5 c=4(1)(a)") fails :moved("c", "a")
+  expect amended(nested, "c=4(1)(a) d=4(2)(b)") fails :moved("c", "b")
+  expect amended(nested, "c=4(a)") fails :unreadable("c", "4(a)")
+  expect amended(nested, "a=4(1)") fails :unreadable("a", "4(1)")
+}
+
+test "a frozen label has to be in its counter's style" {
+  label = each("", "0", "04", "iv", "4a", "4Z", "4.", "é4", "9223372036854775808")
+  expect amended(four_clauses, "a={label}") fails :unreadable("a", _)
+}
+
+test "a frozen label isn't dropped silently when its node is gone" {
+  expect amended("clause a\ntext b", "a=1 b=2") fails :missing("b")
+  expect amended("clause a", "a=1 b=2") fails :missing("b")
+}
