@@ -26,6 +26,10 @@ pub type Numbering { labeled: Labeled }
 // by their nodes' ids, as `labels` returned them for an earlier edition.
 pub fn Numbering.of_rows(scheme: Scheme, rows: [Row], frozen: Map<Text, Text> = Map()) -> Numbering
     fails OutlineError | FrozenError {
+  claim if succeeds {
+    every id, label in frozen { result.label(id) == label }
+  }
+
   Numbering { labeled: Labeled(scheme, Outline(scheme, rows), frozen) }
 }
 

@@ -22,11 +22,7 @@ pub data Counter {
   restarts_in: List<Text> = [],
 }
 
-// The stem is the part whose label this one extends, as 4(2)(b) extends 4(2).
-internal fn Counter.stem_in(self, scope: Size?) -> Size? {
-  if @form == :plain { none } else { scope }
-}
-
+// The stem is the label that this one extends, if any.
 internal fn Counter.label(self, stem: Str?, number: Number) -> Text {
   own = "{@form.open}{@style.write(number)}{@form.close}"
   if stem is some(front) { "{front}{@form.separator}{own}" } else { own }

@@ -4,9 +4,9 @@ import ./number { Number }
 import ./outline { Outline }
 import ./scheme { Scheme }
 
-// The number of a frozen part. The source is the id whose frozen label asks for it, which may be a
+// What a frozen part keeps. The source is the id whose frozen label asks for it, which may be a
 // node inside the part, since freezing 4(2) also freezes 4.
-pub data Pin { number: Number, source: Text }
+pub data Pin { number: Number, label: Text, source: Text }
 
 // Each case has the ids of nodes that were given frozen labels.
 pub type FrozenError =
@@ -34,23 +34,67 @@ data Demand { label: Text, source: Text }
 // Returns a pin for each of the outline's parts that's frozen.
 pub fn pin_all(scheme: Scheme, outline: Outline, frozen: Map<Text, Text>) -> List<Pin?>
     fails FrozenError {
-  var demands = List<Demand?>.filled(outline.parts.size, none)
-  for id, label in frozen {
-    // Skipping it would free its number, and old references would lead to a different node.
-    at = outline.find(id) else fail :missing(id)
-    demands[at] = Demand { label, source: id }
+  claim if succeeds { result.size == outline.parts.size }
+  claim if succeeds {
+    every id, label in frozen {
+      outline.find(id) is some(at) and result[at] is some(pin) and pin.label == label
+    }
   }
+
+  claim if succeeds {
+    every at, part in outline.parts {
+      if result[at] is some(pin) {
+        if part.stem(scheme) is some(scope) {
+          result[scope] is some(stem)
+            and pin.label == part.counter(scheme).label(stem.label, pin.number)
+        } else {
+          pin.label == part.counter(scheme).label(none, pin.number)
+        }
+      }
+    }
+  }
+
+  // Skipping such a label would free its number, and old references would lead to a different node.
+  for id, _ in frozen {
+    if outline.find(id) is none { fail :missing(id) }
+  }
+
+  var demands = outline.parts.map(part => own_demand(frozen, part.id))
 
   // Going backward reaches each part after all those that make demands of it.
   var pins = List<Pin?>.filled(outline.parts.size, none)
   for at, part in reverse outline.parts {
+    invariant demands.size == outline.parts.size and pins.size == outline.parts.size
+    invariant every id, label in frozen {
+      outline.find(id) is some(i) and demands[i] is some(demand) and demand.label == label
+    }
+
+    invariant every i in 0..at { pins[i] is none }
+    invariant every i in at..pins.size {
+      if demands[i] is some(demand) {
+        pins[i] is some(pin) and pin.label == demand.label
+      } else {
+        pins[i] is none
+      }
+    }
+
+    invariant every i, done in outline.parts {
+      if pins[i] is some(pin) {
+        if done.stem(scheme) is some(scope) {
+          demands[scope] is some(stem)
+            and pin.label == done.counter(scheme).label(stem.label, pin.number)
+        } else {
+          pin.label == done.counter(scheme).label(none, pin.number)
+        }
+      }
+    }
+
     demand = demands[at] else continue
-    counter = scheme.counters[part.series.counter]
-    stem_at = counter.stem_in(part.series.scope)
-    (stem, number) = counter.split(demand.label, stem_at is not none)
+    stem_at = part.stem(scheme)
+    (stem, number) = part.counter(scheme).split(demand.label, stem_at is not none)
       else fail :unreadable(demand.source, frozen[demand.source])
 
-    pins[at] = Pin { number, source: demand.source }
+    pins[at] = Pin { number, label: demand.label, source: demand.source }
     if stem_at is some(scope) and stem is some(label) {
       if demands[scope] is none { demands[scope] = Demand { label, source: demand.source } }
       if demands[scope]?.label != label { fail :moved(demand.source, outline.parts[scope].id) }
@@ -58,4 +102,8 @@ pub fn pin_all(scheme: Scheme, outline: Outline, frozen: Map<Text, Text>) -> Lis
   }
 
   pins
+}
+
+fn own_demand(frozen: Map<Text, Text>, id: Str) -> Demand? {
+  Demand { label: try frozen.get(id), source: id }
 }

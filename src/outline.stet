@@ -1,5 +1,6 @@
 // A document's tree, reduced to what numbering needs: its numbered nodes and their scopes.
 
+import ./counter { Counter }
 import ./scheme { Scheme }
 import ./series { Series }
 
@@ -10,6 +11,17 @@ pub data Row { id: Text, kind: Text, depth: Int }
 // A numbered node. Its parent is the nearest numbered node around it.
 pub data Part { id: Text, kind: Text, parent: Size?, series: Series }
 
+pub fn Part.counter(self, scheme: Scheme) -> read Counter {
+  from scheme
+
+  scheme.counters.get(@series.counter) else panic("a part's counter comes from its scheme")
+}
+
+// The part whose label this one extends, as 4(2)(b) extends 4(2).
+pub fn Part.stem(self, scheme: Scheme) -> Size? {
+  if @counter(scheme).form == :plain { none } else { @series.scope }
+}
+
 // A node is either a part, or lies in one, or in none.
 pub type Place = part(Size) | inside(Size?)
 
@@ -17,8 +29,8 @@ pub type Outline { pub readonly parts: List<Part>, pub readonly places: Map<Text
   claim every at, part in @parts {
     if part.series.scope is some(scope) { scope < at }
   }
-  claim every _, place in @places {
-    if place is :part(at) { at < @parts.size }
+  claim every id, place in @places {
+    if place is :part(at) { at < @parts.size and @parts[at].id == id }
   }
 
 pub type OutlineError = repeated_id(Text) | unknown_kind(id: Text, kind: Text)
@@ -43,8 +55,8 @@ pub fn Outline.new(scheme: Scheme, rows: [Row]) -> Outline fails OutlineError {
       if part.series.scope is some(scope) { scope < at }
     }
 
-    invariant every _, place in places {
-      if place is :part(at) { at < parts.size }
+    invariant every id, place in places {
+      if place is :part(at) { at < parts.size and parts[at].id == id }
     }
 
     if places.has(row.id) { fail :repeated_id(row.id) }
@@ -86,5 +98,7 @@ spec fn Context.is_before(self, end: Int) -> Bool {
 
 // Returns none if there's no such node, or it isn't numbered.
 pub fn Outline.find(self, id: Str) -> Size? {
+  claim if result is some(at) { at < @parts.size and @parts[at].id == id }
+
   if @places.get(id) is some(:part(at)) { at } else { none }
 }

@@ -1,5 +1,3 @@
-import ./counter { Counter }
-
 fn manual() -> Scheme {
   counters = [
     Counter { kinds: ["chapter"] },
