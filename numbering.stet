@@ -8,12 +8,14 @@ import ./src/labels { Labeled }
 import ./src/outline { Outline }
 import ./src/scheme as schemes
 import ./src/style
+import ./src/tree
 
 pub type Counter = counter.Counter
 pub type Form = counter.Form
 pub type Style = style.Style
 pub type Scheme = schemes.Scheme
 pub type Row = outline.Row
+pub trait Tree = tree.Tree
 
 pub type SchemeError = schemes.SchemeError
 pub type OutlineError = outline.OutlineError
@@ -22,8 +24,21 @@ pub type FrozenError = freezing.FrozenError
 // One edition of a document, with a label for each node whose kind has a counter.
 pub type Numbering { labeled: Labeled }
 
-// Numbers a tree that's given as rows, in reading order. `frozen` has the labels that must be kept,
-// by their nodes' ids, as `labels` returned them for an earlier edition.
+// Numbers the trees under `roots` as one document. `frozen` has the labels that must be kept, by
+// their nodes' ids, as `labels` returned them for an earlier edition.
+pub fn Numbering.new<T: Tree>(
+  scheme: Scheme,
+  roots: [T],
+  frozen: Map<Text, Text> = Map(),
+) -> Numbering fails OutlineError | FrozenError {
+  claim if succeeds {
+    every id, label in frozen { result.label(id) == label }
+  }
+
+  Numbering.of_rows(scheme, tree.flatten(roots), frozen)
+}
+
+// The same for a tree that's kept some other way, such as a list of headings or a table.
 pub fn Numbering.of_rows(scheme: Scheme, rows: [Row], frozen: Map<Text, Text> = Map()) -> Numbering
     fails OutlineError | FrozenError {
   claim if succeeds {
