@@ -6,6 +6,7 @@ import ./src/counter
 import ./src/frozen as freezing
 import ./src/labels { Labeled }
 import ./src/outline { Outline }
+import ./src/references { References }
 import ./src/scheme as schemes
 import ./src/style
 import ./src/tree
@@ -20,9 +21,10 @@ pub trait Tree = tree.Tree
 pub type SchemeError = schemes.SchemeError
 pub type OutlineError = outline.OutlineError
 pub type FrozenError = freezing.FrozenError
+pub type ReferenceError = references.ReferenceError
 
 // One edition of a document, with a label for each node whose kind has a counter.
-pub type Numbering { labeled: Labeled }
+pub type Numbering { references: References }
 
 // Numbers the trees under `roots` as one document. `frozen` has the labels that must be kept, by
 // their nodes' ids, as `labels` returned them for an earlier edition.
@@ -45,20 +47,29 @@ pub fn Numbering.of_rows(scheme: Scheme, rows: [Row], frozen: Map<Text, Text> = 
     every id, label in frozen { result.label(id) == label }
   }
 
-  Numbering { labeled: Labeled(scheme, Outline(scheme, rows), frozen) }
+  labeled = Labeled(scheme, Outline(scheme, rows), frozen)
+  Numbering { references: References(labeled) }
 }
 
 // Returns a node's label, such as "4(2)(b)", or none if no numbered node has that id.
-pub fn Numbering.label(self, id: Str) -> Str? { @labeled.label(id) }
+pub fn Numbering.label(self, id: Str) -> Str? { @labeled().label(id) }
 
 // Returns what's printed beside a node: "(b)" for 4(2)(b), but "2.3" for 2.3.
 pub fn Numbering.short_label(self, id: Str) -> Text? {
-  @labeled.short_label(try @labeled.outline.find(id))
+  @labeled().short_label(try @labeled().outline.find(id))
 }
 
 // Returns every label by its node's id, in reading order.
 pub fn Numbering.labels(self) -> Map<Text, Text> {
   var by_id = Map<Text, Text>()
-  for at, part in @labeled.outline.parts { by_id[part.id] = @labeled.labels[at] }
+  for at, part in @labeled().outline.parts { by_id[part.id] = @labeled().labels[at] }
   by_id
 }
+
+// Returns the id of the node that a reference means to someone who reads it in the node `from`, or
+// outside every node if that's none.
+pub fn Numbering.resolve(self, reference: Str, from: Str? = none) -> Text fails ReferenceError {
+  @references.resolve(reference, from)
+}
+
+fn Numbering.labeled(self) -> read Labeled { @references.labeled }

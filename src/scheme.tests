@@ -19,3 +19,12 @@ test "a counter restarts only in a kind that's numbered" {
     ["list"],
   ) fails :unnumbered_scope(_)
 }
+
+test "a name that would make references ambiguous is refused" {
+  expect Scheme([Counter { kinds: [each("bill of sale", "this")] }]) fails :ambiguous_name(_)
+
+  schedule = Counter { kinds: ["Schedule"] }
+  name = each("Schedule 1", "this Schedule", "the rest of Schedule 1")
+  expect Scheme([schedule], document: name) fails :ambiguous_name(_)
+  expect Scheme([schedule], document: "the Bill of Rights").document == "the Bill of Rights"
+}

@@ -22,7 +22,7 @@ pub fn contract() -> Scheme {
     },
   ]
 
-  Scheme(counters, unnumbered: ["text"])
+  Scheme(counters, unnumbered: ["text"], document: "this Agreement")
 }
 
 pub fn manual() -> Scheme {
@@ -48,3 +48,55 @@ pub fn rows(outline: Str) -> List<Row> {
 }
 
 pub fn listed(numbers: Numbering) -> Text { numbers.labels().values().join(" ") }
+
+pub fn sample_contract() -> Numbering {
+  Numbering.of_rows(
+    contract(),
+    rows("""
+      text preamble
+      Part general
+        clause terms
+          paragraph goods
+          paragraph services
+          condition consent
+        clause payment
+          subclause due
+            paragraph invoice
+          subclause late
+            paragraph interest
+              text sentence
+            paragraph costs
+        clause notice
+      Schedule prices
+        clause rates
+          subclause hourly
+        clause discounts
+      Schedule blank
+      """),
+  )
+}
+
+pub fn sample_manual() -> Numbering {
+  Numbering.of_rows(
+    manual(),
+    rows("""
+      chapter setup
+        figure box
+        section tools
+          note torque
+          lemma fit
+          theorem hold
+          step unpack
+            step cut
+            step lift
+          step check
+          section spares
+      chapter care
+        section oil
+          figure can
+          note grade
+      appendix tables
+        figure sizes
+      """),
+  )
+}
