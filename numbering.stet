@@ -66,6 +66,14 @@ pub fn Numbering.labels(self) -> Map<Text, Text> {
   by_id
 }
 
+// Words a reference to `target` for someone who reads it in the node `from`, or outside every node
+// if that's none. It leaves out what that reader can tell from where they are.
+pub fn Numbering.cite(self, target: Str, from: Str? = none) -> Text fails ReferenceError {
+  claim if succeeds { @resolve(result, from) == target }
+
+  @references.cite(target, from)
+}
+
 // Returns the id of the node that a reference means to someone who reads it in the node `from`, or
 // outside every node if that's none.
 pub fn Numbering.resolve(self, reference: Str, from: Str? = none) -> Text fails ReferenceError {

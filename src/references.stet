@@ -12,6 +12,8 @@ import ./labels { Labeled }
 import ./outline { Part }
 import ./wording { connective }
 
+part citing
+
 pub type References {
   pub readonly labeled: Labeled,
 
@@ -23,12 +25,13 @@ pub type References {
   homes: Set<(Size?, Size)>,
 }
 
-pub type ReferenceError = unknown_id(Text) | no_match(Text) | ambiguous(Text)
+pub type ReferenceError = unknown_id(Text) | unnumbered(Text) | no_match(Text) | ambiguous(Text)
 
 ReferenceError is Shown {
   fn text(self) -> Text {
     match self {
       :unknown_id(id) => "no node has the id \"{id}\""
+      :unnumbered(id) => "\"{id}\" can't be cited, since its kind has no counter"
       :no_match(reference) => "\"{reference}\" doesn't refer to anything from where it stands"
       :ambiguous(reference) => "\"{reference}\" could refer to more than one node"
     }
