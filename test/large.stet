@@ -1,0 +1,57 @@
+// Numbers, amends and cites documents that are far larger than real ones, in each awkward shape.
+
+import numbering { Counter, Numbering, Row, Scheme }
+
+const size = 100_000
+
+data Wrong { what: Text }
+
+fn scheme() -> Scheme {
+  Scheme([
+    Counter { kinds: ["clause"] },
+    Counter { kinds: ["subclause"], form: :bracketed, restarts_in: ["clause"] },
+    Counter { kinds: ["item"], restarts_in: ["item"] },
+  ])
+}
+
+fn confirm(what: Str, holds: Bool) {
+  if not holds { fail Wrong { what } }
+}
+
+// A new subclause goes after every published one, and then every node is cited from afar.
+fn wide() {
+  rows = List.filled_by(size, n => {
+    depth = min(n % 10, 1)
+    Row { id: "{n}", kind: if depth == 0 { "clause" } else { "subclause" }, depth }
+  })
+
+  frozen = Numbering.of_rows(scheme(), rows).labels()
+  amended = rows.flat_map(row => [row, Row { id: "new {row.id}", kind: "subclause", depth: 1 }])
+  numbers = Numbering.of_rows(scheme(), amended, frozen)
+  confirm("a new subclause", numbers.cite("new 11", from: "0") == "clause 2(1A)")
+  for row in amended {
+    confirm(row.id, numbers.resolve(numbers.cite(row.id, from: "5"), from: "5") == row.id)
+  }
+}
+
+// Every new clause goes into the one gap between 4 and 5.
+fn crowded() {
+  rows = List.filled_by(size, n => Row { id: "{n}", kind: "clause", depth: 0 })
+  frozen: Map<Text, Text> = Map.of_pairs([("0", "4"), ("{size - 1}", "5")])
+  labels = Numbering.of_rows(scheme(), rows, frozen).labels().values()
+  confirm("short, distinct labels", Set.of(labels).size == size and labels.all(l => l.size <= 9))
+}
+
+// Each item is inside the one before.
+fn deep() {
+  rows = List.filled_by(size, depth => Row { id: "{depth}", kind: "item", depth })
+  numbers = Numbering.of_rows(scheme(), rows)
+  confirm("the deepest item", numbers.cite("{size - 1}").count("item 1") == size)
+  confirm("the outermost item", numbers.cite("0", from: "{size - 1}") == "item 1 of this document")
+}
+
+fn main() {
+  wide()
+  crowded()
+  deep()
+}
