@@ -12,3 +12,14 @@
 4. Frozen labels that are out of order are refused.
 5. There's always room for a new node, however close its frozen neighbors are.
 6. Every shortened reference resolves to its target from where it stands.
+
+## Other rules
+- A node whose kind the scheme doesn't list is refused, and so is a kind that's listed twice.
+- Counters start at 1. To start elsewhere, freeze the first node. A label can't be a bare 0.
+- A frozen label has to be spelled as the package would write it. So 04, iiii and a suffix that ends in Z are refused, since Z is kept for making room below A.
+- After z, letters go on with aa and ab. After the suffix Y come YA and YB. Roman numerals write 4000 as MMMM.
+- A `:plain` label doesn't name its scope, so freezing it doesn't freeze that scope, and its node may move to another.
+- Frozen labels keep labels, and not wordings. A reference is worded afresh for each edition.
+- References are in English, and `resolve` wants their exact case and spacing. A label such as 4(2)(b) goes with the kind of its first part, so it's "clause 4(2)(b)" and not "paragraph 4(2)(b)".
+- "section 2.3 of chapter 2" means the chapter's own section, even if a deeper one has that label too.
+- A numbered kind can't contain the word "of" or "this", and the document's name can't read as a reference, such as "Schedule 1".
