@@ -48,18 +48,12 @@ fn suffix_between(low: [u8], high: [u8]) -> List<u8> {
 
   // As in any fraction, the digits past the end of low are zeros.
   var at = 0
-  while (low.get(at) else 0) == high[at] {
-    invariant every i in 0..at { (low.get(i) else 0) == high[i] }
-
-    at += 1
-  }
+  while (low.get(at) else 0) == high[at] { at += 1 }
 
   digit = low.get(at) else 0
   spec common = min(at, low.size)
-  prove low[..common] == high[..common]
   proof less_past(low, high, common)
   raised = high[..at] + [digit + 1]
-  proof less_past(low, raised, common)
   if raised < high { return raised }
 
   longer = high[..at] + [digit] + suffix_after(low[min(at + 1, low.size)..])

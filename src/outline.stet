@@ -51,13 +51,6 @@ pub fn Outline.new(scheme: Scheme, rows: [Row]) -> Outline fails OutlineError {
   var parts = List<Part>(), places = Map<Text, Place>(), open = List<(Int, Context)>()
   for row in rows {
     invariant every entry in open { entry.1.is_before(parts.size) }
-    invariant every at, part in parts {
-      if part.series.scope is some(scope) { scope < at }
-    }
-
-    invariant every id, place in places {
-      if place is :part(at) { at < parts.size and parts[at].id == id }
-    }
 
     if places.has(row.id) { fail :repeated_id(row.id) }
     if not scheme.knows(row.kind) { fail :unknown_kind(row.id, row.kind) }

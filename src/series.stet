@@ -90,7 +90,6 @@ fn next_frozen(slots: [Slot]) -> List<Size?> fails Clash {
 
   var ceilings = List<Size?>.filled(slots.size, none), nearest = Map<Series, Size>()
   for at, slot in reverse slots {
-    invariant ceilings.size == slots.size
     invariant every series: Series { is_ceiling(slots, nearest.get(series), series, at) }
     invariant every i in at..slots.size { is_ceiling(slots, ceilings[i], slots[i].series, i + 1) }
     invariant every i in at..slots.size {

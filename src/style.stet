@@ -16,8 +16,6 @@ internal fn Style.write(self, number: Number) -> Text {
   spec front = numeral
   bytes = numeral + suffix
   prove (bytes.find_where(byte => byte is 'A'..='Z') else bytes.size) == front.size
-  prove bytes[..front.size] == front
-  prove bytes[front.size..].map(suffix_digit) == number.suffix
   spec uncased = bytes
   cased = if @is_capital() { bytes.map(swap_case) } else { bytes }
   prove if @is_capital() { cased.map(swap_case) == uncased }
@@ -129,11 +127,8 @@ fn write_roman(whole: Whole) -> List<u8> {
   claim roman_value(result) == whole
 
   var numeral = List<u8>(), rest = whole
-  for at, (small, large) in roman_pairs {
+  for (small, large) in roman_pairs {
     invariant numeral.all(byte => byte is 'a'..='z') and roman_value(numeral) + rest == whole
-    invariant if numeral.last() is some(last) {
-      roman_worth(last) >= if at < 6 { roman_worth(roman_pairs[at].1) } else { 1 }
-    }
 
     while rest >= roman_worth(large) {
       invariant numeral.all(byte => byte is 'a'..='z') and roman_value(numeral) + rest == whole
@@ -152,7 +147,6 @@ fn write_roman(whole: Whole) -> List<u8> {
 
   while rest > 0 {
     invariant numeral.all(byte => byte is 'a'..='z') and roman_value(numeral) + rest == whole
-    invariant if numeral.last() is some(last) { roman_worth(last) >= 1 }
 
     numeral.push('i')
     rest -= 1
