@@ -79,7 +79,7 @@ A reference is read in the nearest scope that has nodes of its counter, and neve
 **Proved,** for every call that returns:
 - No two nodes in one series and scope share a label, and their numbers increase in reading order. Two different numbers are never written alike.
 - If numbering succeeds, every frozen label is its node's label. So frozen labels that are out of order are never accepted.
-- The step that gives out numbers refuses only if two frozen numbers in one series and scope are equal or decrease, and never for lack of room.
+- The step that gives out numbers refuses only if two frozen numbers in one series and scope are equal or decrease. It never panics, so it never runs out of room.
 
 **Checked on every call:** `cite` resolves its own wording from the same place, and panics sooner than return one that leads elsewhere.
 

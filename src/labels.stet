@@ -17,6 +17,15 @@ pub type Labeled {
 }
   claim @numbers.size == @outline.parts.size and @labels.size == @outline.parts.size
 
+  // Each label spells its part's number, after the label of its stem.
+  claim every at, part in @outline.parts {
+    if part.stem(@scheme) is some(stem) {
+      @labels[at] == part.counter(@scheme).label(@labels[stem], @numbers[at])
+    } else {
+      @labels[at] == part.counter(@scheme).label(none, @numbers[at])
+    }
+  }
+
   // Within a series, numbers increase in reading order, and no label is used twice.
   claim every j, later in @outline.parts {
     every i in 0..j {

@@ -48,7 +48,19 @@ fn suffix_between(low: [u8], high: [u8]) -> List<u8> {
 
   // As in any fraction, the digits past the end of low are zeros.
   var at = 0
-  while (low.get(at) else 0) == high[at] { at += 1 }
+  while (low.get(at) else 0) == high[at] {
+    invariant at < high.size and every i in 0..at { (low.get(i) else 0) == high[i] }
+
+    // They can't agree on high's last digit too, since it isn't 0, and low would start with high.
+    prove at + 1 < high.size by {
+      if at + 1 == high.size {
+        prove low[..high.size] == high
+        less_past(low, high, high.size)
+      }
+    }
+
+    at += 1
+  }
 
   digit = low.get(at) else 0
   spec common = min(at, low.size)
@@ -73,6 +85,7 @@ fn suffix_after(suffix: [u8]) -> List<u8> {
   width = max(1, 2 * leading)
   if suffix.size < width { return suffix + [1] }
 
-  at = suffix[..width].find_last_where(digit => digit < last_digit) else leading
+  at = suffix[..width].find_last_where(digit => digit < last_digit)
+    else panic("the leading Ys end within the width")
   suffix[..at] + [suffix[at] + 1]
 }

@@ -22,6 +22,7 @@ pub spec fn clashes(slots: [Slot], earlier: Int, later: Int) -> Bool {
 
 // Returns a number for each slot. The slots are in reading order, with their series interleaved.
 pub fn assign(slots: [Slot]) -> List<Number> fails Clash {
+  claim never panics
   claim if fails Clash { earlier, later } { clashes(slots, earlier, later) }
   claim if succeeds { result.size == slots.size }
   claim if succeeds {

@@ -24,6 +24,8 @@ test "new nodes fit between frozen ones" {
   expect amended(four_clauses, "a=4 d=6") == "4 5 5A 6"
   expect amended(four_clauses, "a=4 c=4A") == "4 4ZA 4A 5"
   expect amended(four_clauses, "a=4A c=4B") == "4A 4AA 4B 5"
+  expect amended(four_clauses, "a=4 d=4A") == "4 4ZA 4ZB 4A"
+  expect amended(four_clauses, "a=4A d=4B") == "4A 4AA 4AB 4B"
   expect amended(four_clauses, "c=1") == "0A 0B 1 2"
   expect amended(four_clauses, "c=100") == "1 2 100 101"
   expect amended("Part a\nPart b\nPart c", "a=IV c=V") == "IV IVa V"
