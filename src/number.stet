@@ -53,10 +53,7 @@ fn suffix_between(low: [u8], high: [u8]) -> List<u8> {
 
     // They can't agree on high's last digit too, since it isn't 0, and low would start with high.
     prove at + 1 < high.size by {
-      if at + 1 == high.size {
-        prove low[..high.size] == high
-        less_past(low, high, high.size)
-      }
+      if at + 1 == high.size { prove low[..high.size] == high }
     }
 
     at += 1
