@@ -6,9 +6,9 @@ import random { Rng }
 
 const kinds: List<Text> = ["part", "rule", "sub rule", "item", "note"]
 
-data Model { counters: List<Counter>, rows: List<Row> }
+pub data Model { counters: List<Counter>, rows: List<Row> }
 
-fn random_counters(edit rng: Rng) -> List<Counter> {
+pub fn random_counters(edit rng: Rng) -> List<Counter> {
   var counters = List<Counter>()
   for kind in kinds {
     if counters.size > 0 and rng.below(5) == 0 {
@@ -29,8 +29,20 @@ fn random_counters(edit rng: Rng) -> List<Counter> {
   counters
 }
 
+// A document that tends to go deeper, with depths that skip and may be negative.
+pub fn Model.deep(edit rng: Rng, size: Int) -> Model {
+  var model = Model { counters: random_counters(edit rng), rows: [] }, depth = rng.below(5) - 2
+  for at in 0..size {
+    kind = kinds.get(rng.below(kinds.size + 1)) else "text"
+    model.rows.push(Row { id: "{at}", kind, depth })
+    depth += if rng.below(6) == 0 { -rng.below(8) } else { rng.below(3) }
+  }
+
+  model
+}
+
 // Inserts a few nodes, each at a depth that leaves every other node's parent as it was.
-fn Model.amend(edit self, edit rng: Rng) {
+pub fn Model.amend(edit self, edit rng: Rng) {
   for _ in 0..rng.below(9) {
     at = rng.below(@rows.size + 1)
     lowest = @rows.get(at)?.depth else 0
@@ -41,25 +53,27 @@ fn Model.amend(edit self, edit rng: Rng) {
   }
 }
 
-fn Model.numbered(self, frozen: Map<Text, Text> = Map()) -> Numbering {
-  Numbering.of_rows(Scheme(@counters, ["text"]), @rows, frozen)
+pub fn Model.scheme(self) -> Scheme { Scheme(@counters, ["text"]) }
+
+pub fn Model.numbered(self, frozen: Map<Text, Text> = Map()) -> Numbering {
+  Numbering.of_rows(@scheme(), @rows, frozen)
 }
 
-fn Model.counter(self, at: Int) -> Counter? {
+pub fn Model.counter(self, at: Int) -> Counter? {
   @counters.filter(counter => counter.kinds.has(@rows[at].kind)).first()
 }
 
-fn Model.parts(self) -> List<Int> {
+pub fn Model.parts(self) -> List<Int> {
   List.filled_by(@rows.size, at => at).filter(at => @counter(at) is not none)
 }
 
 // The node itself and then those around it, nearest first.
-fn Model.path(self, at: Int) -> List<Int> {
+pub fn Model.path(self, at: Int) -> List<Int> {
   parent = @rows[..at].find_last_where(row => row.depth < @rows[at].depth) else return [at]
   [at].list() + @path(parent)
 }
 
-fn Model.scope(self, at: Int) -> Int? {
+pub fn Model.scope(self, at: Int) -> Int? {
   counter = try @counter(at)
   @path(at)[1..].filter(outer => counter.restarts_in.has(@rows[outer].kind)).first()
 }
@@ -85,7 +99,7 @@ fn numeral(style: Style, whole: Int) -> Text {
   }
 }
 
-fn Model.first_label(self, at: Int) -> Text? {
+pub fn Model.first_label(self, at: Int) -> Text? {
   counter = try @counter(at)
   own = numeral(counter.style, @earlier(at).size + 1)
   outer = if @scope(at) is some(scope) { try @first_label(scope) } else { "" }
@@ -114,6 +128,13 @@ test "a first edition counts the earlier nodes in each series and scope" (seed: 
   var model = Model { counters: random_counters(edit rng), rows: [] }
   for _ in 0..4 { model.amend(edit rng) }
 
+  numbers = model.numbered()
+  for at, row in model.rows { expect numbers.label(row.id) == model.first_label(at) }
+}
+
+test "depths may skip, and go as deep as they like" (seed: u64) {
+  var rng = random.new(seed)
+  model = Model.deep(edit rng, 24)
   numbers = model.numbered()
   for at, row in model.rows { expect numbers.label(row.id) == model.first_label(at) }
 }
