@@ -4,6 +4,7 @@
 - **Is a frozen label the whole of "4(2)(b)", or just "(b)"?** We take it to be the whole, since that's what people have cited. So freezing it also freezes 4 and 4(2), and moving the paragraph to another clause is refused.
 - **May a new node take a whole number that's free between two frozen ones?** We say yes: between 4 and 6 it gets 5, and not 4A. So that the number of a deleted clause isn't reused by accident, a frozen label whose node is gone is refused. The caller either keeps a placeholder, or drops that label on purpose.
 - **May one kind of node advance several counters?** We say no, since a node has one label. Several kinds may share a counter.
+- **Does a reference have to be the shortest of all?** We say no. It names only the scopes that a reader needs, but it doesn't compare routes. So it says "sub 1.1 of Schedule 1" even in the rare document where naming the sub's clause would take fewer phrases.
 
 ## Rules that must always hold
 1. No two nodes in one series and scope share a label.

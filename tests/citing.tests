@@ -35,6 +35,17 @@ test "a dotted label is never cut" {
   expect numbers.cite("grade", from: "box") == "note 1 of chapter 2"
 }
 
+test "a scope that a dotted label already names isn't named again" {
+  scheme = Scheme([
+    Counter { kinds: ["Schedule"] },
+    Counter { kinds: ["clause"], restarts_in: ["Schedule"] },
+    Counter { kinds: ["sub"], form: :dotted, restarts_in: ["clause"] },
+  ])
+  numbers = Numbering.of_rows(scheme, rows("clause a\n sub b\nSchedule c\n clause d\n  sub e"))
+  expect numbers.cite("e", from: "b") == "sub 1.1 of Schedule 1"
+  expect numbers.cite("b", from: "e") == "sub 1.1 of this document"
+}
+
 test "a nearer node doesn't capture a reference" {
   numbers = sample_manual()
   expect numbers.cite("lift", from: "cut") == "step (2)"

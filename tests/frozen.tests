@@ -66,3 +66,9 @@ test "a frozen label isn't dropped silently when its node is gone" {
   expect amended("clause a\ntext b", "a=1 b=2") fails :missing("b")
   expect amended("clause a", "a=1 b=2") fails :missing("b")
 }
+
+test "a frozen label may be as long as it likes" {
+  label = "4" + each("Z", "A", "Y").repeat(5000) + "B"
+  numbers = Numbering.of_rows(contract(), rows(nested), labels("e={label}(2)(b)"))
+  expect numbers.label("a") == label and numbers.label("d") == "{label}(2)(aA)"
+}

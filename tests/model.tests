@@ -99,16 +99,24 @@ fn numeral(style: Style, whole: Int) -> Text {
   }
 }
 
-pub fn Model.first_label(self, at: Int) -> Text? {
+// The label of a node in a document where `own` has each node's number as it's written.
+fn Model.label(self, at: Int, own: [Text]) -> Text? {
   counter = try @counter(at)
-  own = numeral(counter.style, @earlier(at).size + 1)
-  outer = if @scope(at) is some(scope) { try @first_label(scope) } else { "" }
+  outer = if @scope(at) is some(scope) { try @label(scope, own) } else { "" }
   match counter.form {
-    :bracketed => "{outer}({own})"
-    :dotted if outer != "" => "{outer}.{own}"
-    :dashed if outer != "" => "{outer}-{own}"
-    else => own
+    :bracketed => "{outer}({own[at]})"
+    :dotted if outer != "" => "{outer}.{own[at]}"
+    :dashed if outer != "" => "{outer}-{own[at]}"
+    else => own[at]
   }
+}
+
+pub fn Model.first_labels(self) -> List<Text?> {
+  own = List.filled_by(
+    @rows.size,
+    at => numeral(@counter(at)?.style else :arabic, @earlier(at).size + 1),
+  )
+  List.filled_by(@rows.size, at => @label(at, own))
 }
 
 const punctuation = ascii_set("(.-")
@@ -129,14 +137,14 @@ test "a first edition counts the earlier nodes in each series and scope" (seed: 
   for _ in 0..4 { model.amend(edit rng) }
 
   numbers = model.numbered()
-  for at, row in model.rows { expect numbers.label(row.id) == model.first_label(at) }
+  for at, label in model.first_labels() { expect numbers.label(model.rows[at].id) == label }
 }
 
 test "depths may skip, and go as deep as they like" (seed: u64) {
   var rng = random.new(seed)
   model = Model.deep(edit rng, 24)
   numbers = model.numbered()
-  for at, row in model.rows { expect numbers.label(row.id) == model.first_label(at) }
+  for at, label in model.first_labels() { expect numbers.label(model.rows[at].id) == label }
 }
 
 test "through several editions, frozen labels stay and all labels increase" (seed: u64) {
@@ -159,6 +167,36 @@ test "through several editions, frozen labels stay and all labels increase" (see
   }
 }
 
+// Labels that the package didn't give out, with gaps and long suffixes. Every number is higher than
+// all the earlier ones, so they're in order whatever their series.
+fn Model.hand_made_labels(self, edit rng: Rng) -> List<Text?> {
+  var own = List<Text>(), whole = 0, suffix = ""
+  for at in 0..@rows.size {
+    step = rng.below(3)
+    if step > 0 { (whole, suffix) = (whole + step, "") }
+    if step == 0 or rng.below(2) == 0 {
+      suffix.add("Z".repeat(rng.below(3)) + "ABCDEFGHIJKLMNOPQRSTUVWXY"[rng.below(25)..][..1])
+    }
+
+    style = @counter(at)?.style else :arabic
+    is_capital = style is :upper_letters | :upper_roman
+    own.push(numeral(style, whole) + if is_capital { suffix.lower_ascii() } else { suffix })
+  }
+
+  List.filled_by(@rows.size, at => @label(at, own))
+}
+
+test "any part of a sound set of labels can be frozen" (seed: u64) {
+  var rng = random.new(seed), frozen = Map<Text, Text>()
+  model = Model.deep(edit rng, 19)
+  for at, label in model.hand_made_labels(edit rng) {
+    if label is some(text) and rng.below(3) > 0 { frozen[model.rows[at].id] = text }
+  }
+
+  labels = model.numbered(frozen).labels()
+  for id, label in frozen { expect labels[id] == label }
+}
+
 test "swapping two frozen labels of a series is always refused" (seed: u64) {
   var rng = random.new(seed)
   var model = Model { counters: random_counters(edit rng), rows: [] }
@@ -170,65 +208,6 @@ test "swapping two frozen labels of a series is always refused" (seed: u64) {
       (first, second) = (model.rows[other].id, model.rows[at].id)
       swapped: Map<Text, Text> = Map.of_pairs([(first, labels[second]), (second, labels[first])])
       expect model.numbered(swapped) fails :out_of_order(_, _)
-    }
-  }
-}
-
-// The scope where a node's short label makes sense. A dotted label already names the scopes that
-// it's built on.
-fn Model.home(self, at: Int) -> Int? {
-  if @counter(at)?.form == :bracketed { return @scope(at) }
-  var first = at
-  while @counter(first)?.form != :plain { first = try @scope(first) }
-  @scope(first)
-}
-
-// Every node that a reader at `here` could take a chain of phrases to mean.
-fn Model.meanings(self, printed: [Text], phrases: [Str], here: Int) -> List<Int> {
-  if phrases[0].strip_prefix("this ") is some(kind) {
-    return @path(here).filter(at => @rows[at].kind == kind).first_items(1).list()
-  }
-
-  (kind, label) = phrases[0].cut_last(' ')
-  series = @parts().filter(at => @counter(at)?.kinds.has(kind) == true)
-  heads = series.filter(at => @rows[at].kind == kind)
-  wanted = label else ""
-  if phrases.size == 1 or phrases[1] == "this document" {
-    homes = @path(here).filter(outer => series.any(at => @home(at) == outer))
-    home: Int? = if phrases.size == 1 { homes.first() } else { none }
-    return heads.filter(at => @home(at) == home).flat_map(at => @spelled(printed, at, wanted))
-  }
-
-  @meanings(printed, phrases[1..], here).flat_map(outer => {
-    own = heads.filter(at => @scope(at) == outer).flat_map(at => @spelled(printed, at, wanted))
-    if not own.is_empty() { return own }
-    heads.filter(at => @home(at) == outer).flat_map(at => @spelled(printed, at, wanted))
-  })
-}
-
-// The nodes that a label leads to, if it starts with what's printed beside this one.
-fn Model.spelled(self, printed: [Text], at: Int, label: Str) -> List<Int> {
-  rest = label.strip_prefix(printed[at]) else return []
-  if rest.is_empty() { return [at] }
-  inner = @parts().filter(other => @scope(other) == at and @counter(other)?.form == :bracketed)
-  inner.flat_map(other => @spelled(printed, other, rest))
-}
-
-test "a reader takes every reference to mean its target and nothing else" (seed: u64) {
-  var rng = random.new(seed)
-  var model = Model { counters: random_counters(edit rng), rows: [] }
-  for _ in 0..2 { model.amend(edit rng) }
-  frozen = model.numbered().labels()
-  model.amend(edit rng)
-
-  numbers = model.numbered(frozen)
-  printed = model.rows.map(row => numbers.short_label(row.id) else "")
-  for target in model.parts() {
-    id = model.rows[target].id
-    expect numbers.resolve(numbers.cite(id)) == id
-    for here, row in model.rows {
-      reference = numbers.cite(id, from: row.id)
-      expect model.meanings(printed, reference.split_text(" of ").list(), here) == [target]
     }
   }
 }

@@ -1,4 +1,5 @@
-import ./samples { sample_contract, sample_manual }
+import numbering { Counter, Numbering, Scheme }
+import ./samples { rows, sample_contract, sample_manual }
 
 test "a reference is read from where it stands" {
   numbers = sample_contract()
@@ -31,6 +32,29 @@ test "a reference with two meanings is refused" {
   expect sample_contract().resolve("condition (a) of clause 1") == "consent"
   expect sample_manual().resolve("figure 1-1") fails :ambiguous("figure 1-1")
   expect sample_manual().resolve("figure 1-1 of appendix 1") == "sizes"
+}
+
+test "doubt in an outer phrase is refused, even if only one meaning has the inner node" {
+  scheme = Scheme([
+    Counter { kinds: ["clause"] },
+    Counter {
+      kinds: ["paragraph"],
+      style: :lower_letters,
+      form: :bracketed,
+      restarts_in: ["clause"],
+    },
+    Counter {
+      kinds: ["condition"],
+      style: :lower_letters,
+      form: :bracketed,
+      restarts_in: ["clause"],
+    },
+    Counter { kinds: ["item"], restarts_in: ["paragraph", "condition"] },
+  ])
+  outline = "clause a\n paragraph b\n  item c\n condition d" + each("", "\n  item e")
+  numbers = Numbering.of_rows(scheme, rows(outline))
+  expect numbers.resolve("item 1 of clause 1(a)") fails :ambiguous("item 1 of clause 1(a)")
+  expect numbers.cite("c") == "item 1 of paragraph (a) of clause 1"
 }
 
 test "a reference has to use the node's own kind" {

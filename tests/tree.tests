@@ -61,7 +61,7 @@ test "a tree of any shape gets the model's labels, and the references of its row
   var rng = random.new(seed)
   model = Model.deep(edit rng, 20)
   numbers = Numbering(model.scheme(), elements(model, none))
-  for at, row in model.rows { expect numbers.label(row.id) == model.first_label(at) }
+  for at, label in model.first_labels() { expect numbers.label(model.rows[at].id) == label }
 
   of_rows = model.numbered()
   for id, _ in of_rows.labels() {
