@@ -7,6 +7,7 @@ import ./src/frozen as freezing
 import ./src/labels { Labeled }
 import ./src/outline { Outline }
 import ./src/references { References }
+import ./src/rows as documents
 import ./src/scheme as schemes
 import ./src/style
 import ./src/tree
@@ -15,7 +16,7 @@ pub type Counter = counter.Counter
 pub type Form = counter.Form
 pub type Style = style.Style
 pub type Scheme = schemes.Scheme
-pub type Row = outline.Row
+pub type Row = documents.Row
 pub trait Tree = tree.Tree
 
 pub type SchemeError = schemes.SchemeError

@@ -1,15 +1,12 @@
 // A document's tree, reduced to what numbering needs: its numbered nodes and their scopes.
 
 import ./counter { Counter }
+import ./rows { Row, is_document, nearest_numbered, nearest_restart, parent_of }
 import ./scheme { Scheme }
 import ./series { Series }
 
-// One node of a document, in a list that's in reading order. Its parent is the nearest earlier row
-// of smaller depth, so depths may skip, as headings do.
-pub data Row { id: Text, kind: Text, depth: Int }
-
 // A numbered node. Its parent is the nearest numbered node around it.
-pub data Part { id: Text, kind: Text, parent: Size?, series: Series }
+pub data Part { id: Text, kind: Text, parent: Size?, series: Series, row: ProofOnly<Size> }
 
 pub fn Part.counter(self, scheme: Scheme) -> read Counter {
   from scheme
@@ -27,10 +24,17 @@ pub type Place = part(Size) | inside(Size?)
 
 pub type Outline { pub readonly parts: List<Part>, pub readonly places: Map<Text, Place> }
   claim every at, part in @parts {
-    if part.series.scope is some(scope) { scope < at }
+    (part.series.scope else -1) < at and (part.parent else -1) < at
   }
+  claim every j, later in @parts {
+    every i in 0..j { @parts[i].row < later.row }
+  }
+  claim every at, part in @parts { @places.get(part.id) == :part(at) }
   claim every id, place in @places {
-    if place is :part(at) { at < @parts.size and @parts[at].id == id }
+    match place {
+      :part(at) => at < @parts.size and @parts[at].id == id
+      :inside(part) => (part else -1) < @parts.size
+    }
   }
 
 pub type OutlineError = repeated_id(Text) | unknown_kind(id: Text, kind: Text)
@@ -48,34 +52,83 @@ OutlineError is Shown {
 type Context { part: Size?, scopes: List<Size?> }
 
 pub fn Outline.new(scheme: Scheme, rows: [Row]) -> Outline fails OutlineError {
-  var parts = List<Part>(), places = Map<Text, Place>(), open = List<(Int, Context)>()
-  for row in rows {
-    invariant every entry in open { entry.1.is_before(parts.size) }
+  claim succeeds == is_document(scheme, rows)
+  claim if succeeds { result.describes(scheme, rows) }
+
+  // The open rows are the latest one and those around it, outermost first.
+  var parts = List<Part>(), places = Map<Text, Place>(), open = List<(Size, Context)>()
+  for at, row in rows {
+    invariant is_document(scheme, rows[..at])
+    invariant every part in parts { part.row < at and is_right(scheme, rows, parts, part) }
+    invariant every i in 0..at { is_placed(scheme, rows, parts, places, i) }
+    invariant every id, _ in places {
+      any i in 0..at { rows[i].id == id }
+    }
+
+    invariant every i, part in parts {
+      (part.series.scope else -1) < i and (part.parent else -1) < i
+    }
+
+    invariant every j, later in parts {
+      every i in 0..j { parts[i].row < later.row }
+    }
+
+    invariant every i, part in parts { places.get(part.id) == :part(i) }
+    invariant every id, place in places {
+      match place {
+        :part(i) => i < parts.size and parts[i].id == id
+        :inside(part) => (part else -1) < parts.size
+      }
+    }
+
+    invariant (open.last()?.0 else -1) == at - 1
+    invariant every k, entry in open {
+      entry.0 < at
+        and parent_of(rows, entry.0) == open.get(k - 1)?.0
+        and entry.1.is_inside(scheme, rows, parts, entry.0)
+    }
 
     if places.has(row.id) { fail :repeated_id(row.id) }
     if not scheme.knows(row.kind) { fail :unknown_kind(row.id, row.kind) }
 
-    while open.last() is some((depth, _)) and depth >= row.depth { _ = open.pop() }
+    while open.last() is some((outer, _)) and rows[outer].depth >= row.depth {
+      invariant every i in (open.last()?.0 else -1) + 1..at { rows[i].depth >= row.depth }
+      invariant every k, entry in open {
+        entry.0 < at
+          and parent_of(rows, entry.0) == open.get(k - 1)?.0
+          and entry.1.is_inside(scheme, rows, parts, entry.0)
+      }
+
+      _ = open.pop()
+    }
+
+    prove parent_of(rows, at) == open.last()?.0
     var context = open.last()?.1 else Context { part: none, scopes: scheme.counters.map(_ => none) }
+    prove context.is_inside(scheme, rows, parts, parent_of(rows, at))
 
     if scheme.counter_of(row.kind) is some(counter) {
-      at = parts.size
       series = Series { counter, scope: context.scopes[counter] }
-      parts.push(Part { id: row.id, kind: row.kind, parent: context.part, series })
-      places[row.id] = :part(at)
-      context.enter(scheme, row.kind, at)
+      part = Part { id: row.id, kind: row.kind, parent: context.part, series, row: proof_only(at) }
+      places[row.id] = :part(parts.size)
+      context.enter(scheme, row.kind, parts.size)
+      parts.push(part)
     } else {
       places[row.id] = :inside(context.part)
     }
 
-    open.push((row.depth, context))
+    prove context.is_inside(scheme, rows, parts, at)
+    open.push((at, context))
   }
 
   Outline { parts, places }
 }
 
 fn Context.enter(edit self, scheme: Scheme, kind: Str, part: Size) {
-  claim if (old self).is_before(part) { @is_before(part + 1) }
+  claim @part == part and @scopes.size == old @scopes.size
+  claim every at, counter in scheme.counters {
+    @scopes.get(at)
+      == if counter.restarts_in.has(kind) { some(some(part)) } else { (old @scopes).get(at) }
+  }
 
   @part = part
   for at, counter in scheme.counters {
@@ -83,15 +136,63 @@ fn Context.enter(edit self, scheme: Scheme, kind: Str, part: Size) {
   }
 }
 
-spec fn Context.is_before(self, end: Int) -> Bool {
-  every scope in @scopes {
-    if scope is some(at) { at < end }
-  }
-}
-
 // Returns none if there's no such node, or it isn't numbered.
 pub fn Outline.find(self, id: Str) -> Size? {
   claim if result is some(at) { at < @parts.size and @parts[at].id == id }
+  claim every at, part in @parts {
+    if part.id == id { result == at }
+  }
 
   if @places.get(id) is some(:part(at)) { at } else { none }
+}
+
+// Each numbered row has its part, each other row knows the part around it, and there's nothing
+// else.
+pub spec fn Outline.describes(self, scheme: Scheme, rows: [Row]) -> Bool {
+  (every part in @parts { is_right(scheme, rows, @parts, part) })
+    and (every at in 0..rows.size { is_placed(scheme, rows, @parts, @places, at) })
+    and every id, _ in @places {
+      any row in rows { row.id == id }
+    }
+}
+
+// A part has the id, the kind, the parent, the counter and the scope that the rules give its row.
+spec fn is_right(scheme: Scheme, rows: [Row], parts: [Part], part: Part) -> Bool {
+  row = rows.get(part.row) else return false
+  counter = scheme.counters.get(part.series.counter) else return false
+  around = parent_of(rows, part.row)
+  part.id == row.id
+    and part.kind == row.kind
+    and scheme.counter_of(row.kind) == part.series.counter
+    and is_same_place(parts, part.parent, nearest_numbered(scheme, rows, around))
+    and is_same_place(parts, part.series.scope, nearest_restart(counter, rows, around))
+}
+
+spec fn is_placed(
+  scheme: Scheme,
+  rows: [Row],
+  parts: [Part],
+  places: Map<Text, Place>,
+  at: Int,
+) -> Bool {
+  row = rows.get(at) else return false
+  match places.get(row.id) {
+    some(:part(part)) => is_same_place(parts, part, at)
+    some(:inside(part)) => scheme.counter_of(row.kind) is none
+      and is_same_place(parts, part, nearest_numbered(scheme, rows, at))
+    none => false
+  }
+}
+
+spec fn Context.is_inside(self, scheme: Scheme, rows: [Row], parts: [Part], row: Int?) -> Bool {
+  @scopes.size == scheme.counters.size
+    and is_same_place(parts, @part, nearest_numbered(scheme, rows, row))
+    and every at, counter in scheme.counters {
+      is_same_place(parts, @scopes[at], nearest_restart(counter, rows, row))
+    }
+}
+
+// Whether a part's position and a row's are of the same node, or are both the document.
+spec fn is_same_place(parts: [Part], part: Size?, row: Int?) -> Bool {
+  if part is some(at) { at < parts.size and row == parts[at].row } else { row is none }
 }

@@ -10,6 +10,16 @@ pub type Scheme {
   // The position of each kind's counter, or none for a kind that isn't numbered.
   kinds: Map<Text, Size?>,
 }
+  // A kind's counter is the one that lists it.
+  claim every kind, counter in @kinds {
+    if counter is some(at) { at < @counters.size and @counters[at].kinds.has(kind) }
+  }
+  claim lists_all(@kinds, @counters)
+
+  // Only a numbered node is a scope.
+  claim every counter in @counters {
+    every kind in counter.restarts_in { is_numbered(@kinds, kind) }
+  }
 
 pub type SchemeError = repeated_kind(Text) | unnumbered_scope(Text) | ambiguous_name(Text)
 
@@ -31,26 +41,46 @@ pub fn Scheme.new(
   unnumbered: [Text] = [],
   document: Str = "this document",
 ) -> Scheme fails SchemeError {
+  claim if succeeds {
+    result.counters == old counters and result.document == document
+  }
+
+  claim if succeeds {
+    every kind: Text {
+      result.knows(kind) == (result.counter_of(kind) is not none or unnumbered.has(kind))
+    }
+  }
+
   var kinds = Map<Text, Size?>()
   for at, counter in counters {
-    for kind in counter.kinds {
+    invariant lists_all(kinds, counters[..at]) and every _, found in kinds { found is not none }
+
+    for done, kind in counter.kinds {
+      invariant lists_all(kinds, counters[..at]) and every _, found in kinds { found is not none }
+      invariant every earlier in counter.kinds[..done] { kinds.get(earlier) == some(some(at)) }
+
       if not wording.is_citable(kind) { fail :ambiguous_name(kind) }
       declare(edit kinds, kind, at)
     }
   }
 
-  for kind in unnumbered { declare(edit kinds, kind, none) }
+  for done, kind in unnumbered {
+    invariant lists_all(kinds, counters)
+    invariant every known, found in kinds { found is not none or unnumbered.has(known) }
+    invariant every known in unnumbered[..done] { kinds.has(known) }
 
-  scheme = Scheme { counters, document, kinds }
-  if scheme.could_name_a_part(document) { fail :ambiguous_name(document) }
+    declare(edit kinds, kind, none)
+  }
 
-  for counter in scheme.counters {
-    for kind in counter.restarts_in {
-      if scheme.counter_of(kind) is none { fail :unnumbered_scope(kind) }
+  if could_name_a_part(kinds, document) { fail :ambiguous_name(document) }
+
+  for counter in counters {
+    if counter.restarts_in.first_where(kind => not is_numbered(kinds, kind)) is some(kind) {
+      fail :unnumbered_scope(kind)
     }
   }
 
-  scheme
+  Scheme { counters, document, kinds }
 }
 
 fn declare(edit kinds: Map<Text, Size?>, kind: Str, counter: Size?) fails SchemeError {
@@ -58,10 +88,18 @@ fn declare(edit kinds: Map<Text, Size?>, kind: Str, counter: Size?) fails Scheme
   kinds[kind] = counter
 }
 
-fn Scheme.could_name_a_part(self, name: Str) -> Bool {
+spec fn lists_all(kinds: Map<Text, Size?>, counters: [Counter]) -> Bool {
+  every at, counter in counters {
+    every kind in counter.kinds { kinds.get(kind) is some(some(found)) and found == at }
+  }
+}
+
+fn is_numbered(kinds: Map<Text, Size?>, kind: Str) -> Bool { kinds.get(kind) is some(some(_)) }
+
+fn could_name_a_part(kinds: Map<Text, Size?>, name: Str) -> Bool {
   chain = wording.connective + name
   match wording.read_phrase(wording.cut_last_phrase(chain).1) {
-    some(:this(kind) | :labeled(kind, _)) => @counter_of(kind) is not none
+    some(:this(kind) | :labeled(kind, _)) => is_numbered(kinds, kind)
     none => false
   }
 }

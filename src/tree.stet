@@ -1,6 +1,6 @@
 // Walks a caller's own tree.
 
-import ./outline { Row }
+import ./rows { Row }
 
 pub trait Tree {
   // Names the node in references and frozen labels, so it has to stay the same between editions.
