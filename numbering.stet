@@ -38,6 +38,12 @@ pub fn Numbering.new<T: Tree>(
     every id, label in frozen { result.label(id) == label }
   }
 
+  // It does just what `of_rows` does with the tree's rows, so all of that one's claims apply.
+  spec rows = tree.flatten(roots)
+  claim tree.lists(rows, roots)
+  claim succeeds == (Numbering.of_rows(scheme, rows, frozen) succeeds)
+  claim if succeeds { identical(result, Numbering.of_rows(scheme, rows, frozen)) }
+
   Numbering.of_rows(scheme, tree.flatten(roots), frozen)
 }
 
