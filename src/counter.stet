@@ -1,7 +1,7 @@
 // A counter, and how it builds a label from a number and the label of its scope.
 
 import ./number { Number }
-import ./style { Style }
+import ./style { Style, spelling_reads_back }
 
 // How the third node in scope 2 is labeled: 3, 2.3, 2-3 or 2(3).
 pub table Form | separator: Str | open: Str | close: Str {
@@ -24,6 +24,8 @@ pub data Counter {
 
 // The stem is the label that this one extends, if any.
 internal fn Counter.label(self, stem: Str?, number: Number) -> Text {
+  claim result == @spelling(stem.map(front => front.bytes), number)
+
   own = "{@form.open}{@style.write(number)}{@form.close}"
   if stem is some(front) { "{front}{@form.separator}{own}" } else { own }
 }
@@ -32,6 +34,27 @@ internal fn Counter.label(self, stem: Str?, number: Number) -> Text {
 internal fn Counter.split(self, label: Str, has_stem: Bool) -> (Str?, Number)? {
   claim if result is some((stem, number)) {
     (stem is not none) == has_stem and @label(stem, number) == label
+  }
+
+  // Every label that it could have made is understood.
+  claim every number: Number {
+    if not has_stem and @spelling(none, number) == label {
+      result is some((_, found)) and found == number
+    }
+  }
+
+  claim every number: Number {
+    every stem: Text {
+      if has_stem and @form != :plain and @spelling(stem.bytes, number) == label {
+        result is some((some(front), found)) and front == stem and found == number
+      }
+    }
+  }
+
+  prove every number: Number {
+    every byte in @style.spelling(number) { byte is not '.' | '-' | '(' }
+  } by {
+    spelling_reads_back(@style, number)
   }
 
   // The numeral follows the last separator or bracket.
@@ -44,6 +67,21 @@ internal fn Counter.split(self, label: Str, has_stem: Bool) -> (Str?, Number)? {
   if @label(stem, number) == label { (stem, number) } else { none }
 }
 
-pub proof fn labels_differ(counter: Counter, stem: Str?, a: Number, b: Number) {
-  claim if counter.label(stem, a) == counter.label(stem, b) { a == b }
+// What a label looks like. It's used by the proofs alone.
+internal spec fn Counter.spelling(self, stem: [u8]?, number: Number) -> [u8] {
+  own = @style.spelling(number)
+  front = stem else []
+  match @form {
+    :bracketed => front + ['('] + own + [')']
+    :dotted if stem is not none => front + ['.'] + own
+    :dashed if stem is not none => front + ['-'] + own
+    else => front + own
+  }
+}
+
+pub proof fn labels_differ(counter: Counter, stem: [u8]?, a: Number, b: Number) {
+  claim if counter.spelling(stem, a) == counter.spelling(stem, b) { a == b }
+
+  spelling_reads_back(counter.style, a)
+  spelling_reads_back(counter.style, b)
 }

@@ -6,25 +6,44 @@
 
 import ./number { Number, Whole, is_suffix }
 
+part spelling, proofs/style
+
 pub type Style = arabic | lower_letters | upper_letters | lower_roman | upper_roman
 
 internal fn Style.write(self, number: Number) -> Text {
+  claim result == @spelling(number)
   claim stands_for(self, result.bytes, number)
 
   numeral = write_whole(self, number.whole)
   suffix = number.suffix.map(digit => if digit == 0 { u8('Z') } else { 'A' + digit - 1 })
-  spec front = numeral
   bytes = numeral + suffix
-  prove (bytes.find_where(byte => byte is 'A'..='Z') else bytes.size) == front.size
-  spec uncased = bytes
   cased = if @is_capital() { bytes.map(swap_case) } else { bytes }
-  prove if @is_capital() { cased.map(swap_case) == uncased }
+  proof spelling_reads_back(self, number)
   cased.into_text() else panic("numerals and suffixes are ASCII")
 }
 
 // Returns none unless the text is exactly what `write` gives, so "04" and "iiii" aren't numbers.
 internal fn Style.read(self, text: Str) -> Number? {
   claim if result is some(number) { @write(number) == text }
+  claim every number: Number {
+    if @spelling(number) == text { result == number }
+  }
+
+  prove every number: Number { stands_for(self, @spelling(number), number) } by {
+    spelling_reads_back(self, number)
+  }
+
+  prove every number: Number { is_numeral(self, numeral_of(self, number.whole)) } by {
+    numeral_reads_back(self, number.whole)
+  }
+
+  prove every number: Number {
+    if @spelling(number) == text {
+      numeral_in(self, text.bytes) == numeral_of(self, number.whole)
+    }
+  } by {
+    spelling_reads_back(self, number)
+  }
 
   bytes = if @is_capital() { text.bytes.map(swap_case) } else { copy text.bytes }
   end = bytes.find_where(byte => byte is 'A'..='Z') else bytes.size
@@ -59,6 +78,7 @@ fn suffix_digit(letter: u8) -> u8 {
 // Letters and Roman numerals have no zero, so they borrow the digit.
 fn write_whole(style: Style, whole: Whole) -> List<u8> {
   claim result.all(byte => byte is '0'..='9' | 'a'..='z')
+  claim result == numeral_of(style, whole)
   claim value(style, result) == whole
 
   if whole == 0 { return ['0'] }
@@ -70,6 +90,10 @@ fn write_whole(style: Style, whole: Whole) -> List<u8> {
 }
 
 fn read_whole(style: Style, numeral: [u8]) -> Whole? {
+  claim if is_numeral(style, numeral) and 0 <= value(style, numeral) <= Int.max_value() {
+    result == value(style, numeral)
+  }
+
   if numeral == "0".bytes { return 0 }
   match style {
     :arabic => Whole.of(try numeral.to_int())
@@ -81,6 +105,7 @@ fn read_whole(style: Style, numeral: [u8]) -> Whole? {
 // After z come aa, ab and so on, as in a spreadsheet's columns.
 fn write_letters(whole: Whole) -> List<u8> {
   claim result.all(byte => byte is 'a'..='z')
+  claim result == letters_of(whole)
   claim letters_value(result) == whole
   claim terminates
 
@@ -91,8 +116,15 @@ fn write_letters(whole: Whole) -> List<u8> {
 }
 
 fn read_letters(numeral: [u8]) -> Whole? {
+  claim if numeral.all(byte => byte is 'a'..='z') and letters_value(numeral) <= Int.max_value() {
+    result == letters_value(numeral)
+  }
+
   var whole: Whole = 0
-  for letter in numeral {
+  for at, letter in numeral {
+    invariant whole == letters_value(numeral[..at])
+
+    proof letters_grow(numeral, at + 1)
     if letter is not 'a'..='z' { return none }
     whole = try (try whole.checked_mul(26)).checked_add(Int(letter - 'a') + 1)
   }
@@ -124,14 +156,21 @@ const roman_pairs: [(u8, u8); 6] = [
 // There's no larger letter than m, so 4000 is mmmm.
 fn write_roman(whole: Whole) -> List<u8> {
   claim result.all(byte => byte is 'a'..='z')
+  claim result == roman_of(whole)
   claim roman_value(result) == whole
 
   var numeral = List<u8>(), rest = whole
-  for (small, large) in roman_pairs {
+  for at, (small, large) in roman_pairs {
+    invariant numeral + roman_of(rest) == roman_of(whole)
+    invariant at == 0
+      or rest < roman_worth(roman_pairs[at - 1].1) - roman_worth(roman_pairs[at - 1].0)
     invariant numeral.all(byte => byte is 'a'..='z') and roman_value(numeral) + rest == whole
 
     while rest >= roman_worth(large) {
       invariant numeral.all(byte => byte is 'a'..='z') and roman_value(numeral) + rest == whole
+      invariant numeral + roman_of(rest) == roman_of(whole)
+      invariant at == 0
+        or rest < roman_worth(roman_pairs[at - 1].1) - roman_worth(roman_pairs[at - 1].0)
       invariant if numeral.last() is some(last) { roman_worth(last) >= roman_worth(large) }
 
       numeral.push(large)
@@ -146,6 +185,7 @@ fn write_roman(whole: Whole) -> List<u8> {
   }
 
   while rest > 0 {
+    invariant numeral + roman_of(rest) == roman_of(whole) and rest < 4
     invariant numeral.all(byte => byte is 'a'..='z') and roman_value(numeral) + rest == whole
 
     numeral.push('i')
@@ -156,41 +196,22 @@ fn write_roman(whole: Whole) -> List<u8> {
 }
 
 fn read_roman(numeral: [u8]) -> Whole? {
+  claim if roman_value(numeral) >= 0 { result == roman_value(numeral) }
+
   var whole = 0
   for at, letter in numeral {
+    invariant whole
+      == roman_value(numeral[..at])
+        - if 0 < at < numeral.size and roman_worth(numeral[at - 1]) < roman_worth(numeral[at]) {
+          2 * roman_worth(numeral[at - 1])
+        } else {
+          0
+        }
+
     worth = roman_worth(letter)
     is_subtracted = numeral.get(at + 1) is some(next) and worth < roman_worth(next)
     whole += if is_subtracted { -worth } else { worth }
   }
 
   Whole.of(whole)
-}
-
-// How a reader takes a written number. It's used by the proofs alone.
-pub spec fn stands_for(style: Style, text: [u8], number: Number) -> Bool {
-  bytes = if style.is_capital() { text.map(swap_case) } else { text }
-  end = bytes.find_where(byte => byte is 'A'..='Z') else bytes.size
-  value(style, bytes[..end]) == number.whole and bytes[end..].map(suffix_digit) == number.suffix
-}
-
-spec fn value(style: Style, numeral: [u8]) -> Int {
-  if numeral == ['0'] { return 0 }
-  match style {
-    :arabic => parsed_int(numeral) else 0
-    :lower_letters | :upper_letters => letters_value(numeral)
-    :lower_roman | :upper_roman => roman_value(numeral)
-  }
-}
-
-spec fn letters_value(numeral: [u8]) -> Int {
-  last = numeral.last() else return 0
-  letters_value(numeral[..numeral.size - 1]) * 26 + last - 'a' + 1
-}
-
-// A letter that turns out to stand before a larger one was added, so it's taken off twice.
-spec fn roman_value(numeral: [u8]) -> Int {
-  last = numeral.last() else return 0
-  front = numeral[..numeral.size - 1]
-  before = if front.last() is some(letter) { roman_worth(letter) } else { 0 }
-  roman_value(front) + roman_worth(last) - if before < roman_worth(last) { 2 * before } else { 0 }
 }
