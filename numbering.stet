@@ -5,9 +5,9 @@ pub module
 import ./src/counter
 import ./src/frozen as freezing
 import ./src/labels { Labeled }
-import ./src/outline { Outline }
+import ./src/outline { Outline, rules_agree, series_agree }
 import ./src/references { References }
-import ./src/rows as documents
+import ./src/rows as rules { are_sound, is_document, is_numbered, share_a_series, unprinted_scope }
 import ./src/scheme as schemes
 import ./src/style
 import ./src/tree
@@ -16,7 +16,7 @@ pub type Counter = counter.Counter
 pub type Form = counter.Form
 pub type Style = style.Style
 pub type Scheme = schemes.Scheme
-pub type Row = documents.Row
+pub type Row = rules.Row
 pub trait Tree = tree.Tree
 
 pub type SchemeError = schemes.SchemeError
@@ -54,8 +54,60 @@ pub fn Numbering.of_rows(scheme: Scheme, rows: [Row], frozen: Map<Text, Text> = 
     every id, label in frozen { result.label(id) == label }
   }
 
-  labeled = Labeled(scheme, Outline(scheme, rows), frozen)
-  Numbering { references: References(labeled) }
+  claim (fails OutlineError) == not is_document(scheme, rows)
+
+  // Every numbered row has a label, and the labels keep the rules.
+  claim if succeeds {
+    every row in rows {
+      (result.label(row.id) is not none) == is_numbered(scheme, row)
+    }
+  }
+
+  claim if succeeds { are_sound(scheme, rows, result.labels()) }
+
+  // A short label is the whole one, except that one in brackets leaves out the label of its scope.
+  claim if succeeds {
+    every at, row in rows {
+      if result.short_label(row.id) is some(short) {
+        if unprinted_scope(scheme, rows, at) is some(scope) {
+          result.label(rows[scope].id) is some(stem)
+            and result.label(row.id) is some(whole)
+            and whole.bytes == stem.bytes + short.bytes
+        } else {
+          result.label(row.id) == short
+        }
+      }
+    }
+  }
+
+  // No two rows in one series and scope have the same thing printed beside them.
+  claim if succeeds {
+    every j, later in rows {
+      every i in 0..j {
+        if share_a_series(scheme, rows, i, j) {
+          result.short_label(rows[i].id) != result.short_label(later.id)
+        }
+      }
+    }
+  }
+
+  outline = Outline(scheme, rows)
+  prove every labels: Map<Text, Text> {
+    outline.allows(scheme, labels) == are_sound(scheme, rows, labels)
+  } by {
+    rules_agree(outline, scheme, rows, labels)
+  }
+
+  prove every j, later in outline.parts {
+    every i in 0..j {
+      (outline.parts[i].series == later.series)
+        == share_a_series(scheme, rows, outline.parts[i].row, later.row)
+    }
+  } by {
+    series_agree(outline, scheme, rows, i, j)
+  }
+
+  Numbering { references: References(Labeled(scheme, outline, frozen)) }
 }
 
 // Returns a node's label, such as "4(2)(b)", or none if no numbered node has that id.
@@ -63,14 +115,17 @@ pub fn Numbering.label(self, id: Str) -> Str? { @labeled().label(id) }
 
 // Returns what's printed beside a node: "(b)" for 4(2)(b), but "2.3" for 2.3.
 pub fn Numbering.short_label(self, id: Str) -> Text? {
+  claim (result is none) == (@label(id) is none)
+
   @labeled().short_label(try @labeled().outline.find(id))
 }
 
 // Returns every label by its node's id, in reading order.
 pub fn Numbering.labels(self) -> Map<Text, Text> {
-  var by_id = Map<Text, Text>()
-  for at, part in @labeled().outline.parts { by_id[part.id] = @labeled().labels[at] }
-  by_id
+  claim every id: Text { result.get(id) == @label(id) }
+  claim result.keys() == @labeled().outline.parts.map(part => part.id)
+
+  @labeled().by_id()
 }
 
 // Words a reference to `target` for someone who reads it in the node `from`, or outside every node

@@ -79,6 +79,36 @@ internal spec fn Counter.spelling(self, stem: [u8]?, number: Number) -> [u8] {
   }
 }
 
+internal spec fn Counter.could_write(self, stem: [u8]?, label: [u8]) -> Bool {
+  any number: Number { label == @spelling(stem, number) }
+}
+
+// Labels are compared by the numbers that they spell, so 9 is lower than 10, and IX than X.
+internal spec fn Counter.is_lower(self, stem: [u8]?, first: [u8], second: [u8]) -> Bool {
+  any low: Number {
+    any high: Number {
+      first == @spelling(stem, low) and second == @spelling(stem, high) and low < high
+    }
+  }
+}
+
+// The scope whose label one of this counter's extends.
+internal spec fn Counter.stem_in(self, scope: Int?) -> Int? {
+  if @form == :plain { none } else { scope }
+}
+
+pub proof fn lower_means_less(counter: Counter, stem: [u8]?, a: Number, b: Number) {
+  claim counter.is_lower(stem, counter.spelling(stem, a), counter.spelling(stem, b)) == (a < b)
+
+  prove every other: Number {
+    (if counter.spelling(stem, other) == counter.spelling(stem, a) { other == a })
+      and if counter.spelling(stem, other) == counter.spelling(stem, b) { other == b }
+  } by {
+    labels_differ(counter, stem, other, a)
+    labels_differ(counter, stem, other, b)
+  }
+}
+
 pub proof fn labels_differ(counter: Counter, stem: [u8]?, a: Number, b: Number) {
   claim if counter.spelling(stem, a) == counter.spelling(stem, b) { a == b }
 

@@ -1,9 +1,9 @@
 // Gives every part of an outline its label.
 
-import ./counter { labels_differ }
+import ./counter { labels_differ, lower_means_less }
 import ./frozen { FrozenError, Pin, pin_all }
 import ./number { Number }
-import ./outline { Outline }
+import ./outline { Outline, Part }
 import ./scheme { Scheme }
 import ./series { Slot, assign }
 
@@ -16,14 +16,11 @@ pub type Labeled {
   pub readonly labels: List<Text>,
 }
   claim @numbers.size == @outline.parts.size and @labels.size == @outline.parts.size
+  claim @outline.follows(@scheme)
 
   // Each label spells its part's number, after the label of its stem.
   claim every at, part in @outline.parts {
-    if part.stem(@scheme) is some(stem) {
-      @labels[at] == part.counter(@scheme).label(@labels[stem], @numbers[at])
-    } else {
-      @labels[at] == part.counter(@scheme).label(none, @numbers[at])
-    }
+    @labels[at] == spelling(@scheme, part, @labels, @numbers[at])
   }
 
   // Within a series, numbers increase in reading order, and no label is used twice.
@@ -37,6 +34,12 @@ pub type Labeled {
 
 pub fn Labeled.new(take scheme: Scheme, take outline: Outline, frozen: Map<Text, Text>) -> Labeled
     fails FrozenError {
+  proved require outline.follows(scheme)
+
+  claim if succeeds {
+    identical(result.scheme, old scheme) and identical(result.outline, old outline)
+  }
+
   claim if succeeds {
     every id, label in frozen { result.label(id) == label }
   }
@@ -64,11 +67,7 @@ pub fn Labeled.new(take scheme: Scheme, take outline: Outline, frozen: Map<Text,
     }
 
     invariant every i in 0..at {
-      if outline.parts[i].stem(scheme) is some(scope) {
-        labels[i] == outline.parts[i].counter(scheme).label(labels[scope], numbers[i])
-      } else {
-        labels[i] == outline.parts[i].counter(scheme).label(none, numbers[i])
-      }
+      labels[i] == spelling(scheme, outline.parts[i], labels, numbers[i])
     }
 
     stem: Str? = if part.stem(scheme) is some(scope) { labels[scope] } else { none }
@@ -80,11 +79,12 @@ pub fn Labeled.new(take scheme: Scheme, take outline: Outline, frozen: Map<Text,
       if outline.parts[i].series == later.series { labels[i] != labels[j] }
     }
   } by {
-    if later.stem(scheme) is some(scope) {
-      labels_differ(later.counter(scheme), labels[scope], numbers[i], numbers[j])
-    } else {
-      labels_differ(later.counter(scheme), none, numbers[i], numbers[j])
-    }
+    labels_differ(
+      scheme.counter_for(later.kind),
+      stem_label(scheme, later, labels),
+      numbers[i],
+      numbers[j],
+    )
   }
 
   Labeled { scheme, outline, numbers, labels }
@@ -96,9 +96,75 @@ fn source(pins: [Pin?], at: Size) -> Text {
 
 pub fn Labeled.label(self, id: Str) -> Str? { @labels[try @outline.find(id)] }
 
+pub fn Labeled.by_id(self) -> Map<Text, Text> {
+  claim every id: Text { result.get(id) == @label(id) }
+  claim result.keys() == @outline.parts.map(part => part.id)
+  claim @outline.allows(@scheme, result)
+
+  var by_id = Map<Text, Text>()
+  for at, part in @outline.parts {
+    invariant by_id.keys() == @outline.parts[..at].map(done => done.id)
+    invariant every i in 0..at { by_id.get(@outline.parts[i].id) == @labels[i] }
+    invariant every id, _ in by_id { @outline.find(id) is some(i) and i < at }
+
+    by_id[part.id] = @labels[at]
+  }
+
+  proof own_labels_are_allowed(self, by_id)
+  by_id
+}
+
 // A bracketed label can do without its stem, as 4(2)(b) becomes (b). No reader would take 3 for
 // 2.3.
 pub fn Labeled.short_label(self, at: Size) -> Text {
+  claim at < @labels.size and result == @printed(at)
+
   counter = @outline.parts[at].counter(@scheme)
   if counter.form == :bracketed { counter.label(none, @numbers[at]) } else { @labels[at] }
+}
+
+// What's left of a label without the one that it's built on, if it's bracketed, or else all of it.
+pub spec fn Labeled.printed(self, at: Int) -> [u8] {
+  claim if 0 <= at < @labels.size { @labels[at].bytes == @unprinted(at) + result }
+
+  part = @outline.parts.get(at) else return []
+  counter = @scheme.counter_for(part.kind)
+  if counter.form == :bracketed { counter.spelling(none, @numbers[at]) } else { @labels[at].bytes }
+}
+
+pub spec fn Labeled.unprinted(self, at: Int) -> [u8] {
+  part = @outline.parts.get(at) else return []
+  if @scheme.counter_for(part.kind).form == :bracketed {
+    stem_label(@scheme, part, @labels) else []
+  } else {
+    []
+  }
+}
+
+pub spec fn spelling(scheme: Scheme, part: Part, labels: [Text], number: Number) -> [u8] {
+  scheme.counter_for(part.kind).spelling(stem_label(scheme, part, labels), number)
+}
+
+pub spec fn stem_label(scheme: Scheme, part: Part, labels: [Text]) -> [u8]? {
+  (try labels.get(try scheme.counter_for(part.kind).stem_in(part.series.scope))).bytes
+}
+
+proof fn own_labels_are_allowed(labeled: Labeled, by_id: Map<Text, Text>) {
+  require every at, part in labeled.outline.parts { by_id.get(part.id) == labeled.labels[at] }
+
+  claim every at in 0..labeled.outline.parts.size {
+    labeled.outline.allows_at(labeled.scheme, by_id, at)
+  } by {
+    part = labeled.outline.parts[at]
+    counter = labeled.scheme.counter_for(part.kind)
+    stem = stem_label(labeled.scheme, part, labeled.labels)
+    prove labeled.outline.label_in(by_id, counter.stem_in(part.series.scope)) == stem
+    prove every i in 0..at {
+      if labeled.outline.parts[i].series == part.series {
+        counter.is_lower(stem, labeled.labels[i].bytes, labeled.labels[at].bytes)
+      }
+    } by {
+      lower_means_less(counter, stem, labeled.numbers[i], labeled.numbers[at])
+    }
+  }
 }

@@ -1,9 +1,14 @@
 // A document's tree, reduced to what numbering needs: its numbered nodes and their scopes.
 
 import ./counter { Counter }
-import ./rows { Row, is_document, nearest_numbered, nearest_restart, parent_of }
+import ./rows {
+  Row, are_sound, has_sound_label, is_document, label_at, nearest_numbered, nearest_restart,
+  parent_of, scope_of, share_a_series,
+}
 import ./scheme { Scheme }
 import ./series { Series }
+
+part proofs/outline
 
 // A numbered node. Its parent is the nearest numbered node around it.
 pub data Part { id: Text, kind: Text, parent: Size?, series: Series, row: ProofOnly<Size> }
@@ -144,6 +149,35 @@ pub fn Outline.find(self, id: Str) -> Size? {
   }
 
   if @places.get(id) is some(:part(at)) { at } else { none }
+}
+
+pub spec fn Outline.follows(self, scheme: Scheme) -> Bool {
+  every part in @parts {
+    scheme.counter_of(part.kind) == part.series.counter
+      and part.series.counter < scheme.counters.size
+  }
+}
+
+// This is `are_sound`, said of parts and not of rows.
+pub spec fn Outline.allows(self, scheme: Scheme, labels: Map<Text, Text>) -> Bool {
+  (every id, _ in labels { @find(id) is not none })
+    and every at in 0..@parts.size { @allows_at(scheme, labels, at) }
+}
+
+pub spec fn Outline.allows_at(self, scheme: Scheme, labels: Map<Text, Text>, at: Int) -> Bool {
+  label = @label_in(labels, at) else return true
+  counter = scheme.counter_for(@parts[at].kind)
+  scope = counter.stem_in(@parts[at].series.scope)
+  stem = @label_in(labels, scope)
+  (stem is none) == (scope is none) and counter.could_write(stem, label) and every i in 0..at {
+    if @parts[i].series == @parts[at].series and @label_in(labels, i) is some(earlier) {
+      earlier != label and counter.is_lower(stem, earlier, label)
+    }
+  }
+}
+
+pub spec fn Outline.label_in(self, labels: Map<Text, Text>, place: Int?) -> [u8]? {
+  (try labels.get((try @parts.get(try place)).id)).bytes
 }
 
 // Each numbered row has its part, each other row knows the part around it, and there's nothing
