@@ -7,7 +7,9 @@ import ./src/frozen as freezing
 import ./src/labels { Labeled }
 import ./src/outline { Outline, rules_agree, series_agree }
 import ./src/references { References }
-import ./src/rows as rules { are_sound, is_document, is_numbered, share_a_series, unprinted_scope }
+import ./src/rows as rules {
+  are_sound, includes, is_document, is_numbered, share_a_series, unprinted_scope,
+}
 import ./src/scheme as schemes
 import ./src/style
 import ./src/tree
@@ -64,6 +66,13 @@ pub fn Numbering.of_rows(scheme: Scheme, rows: [Row], frozen: Map<Text, Text> = 
   }
 
   claim if succeeds { are_sound(scheme, rows, result.labels()) }
+
+  // Frozen labels are accepted if they're sound, or would be with the labels that they're built on.
+  claim every labels: Map<Text, Text> {
+    if is_document(scheme, rows) and are_sound(scheme, rows, labels) and includes(labels, frozen) {
+      succeeds
+    }
+  }
 
   // A short label is the whole one, except that one in brackets leaves out the label of its scope.
   claim if succeeds {

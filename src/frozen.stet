@@ -1,7 +1,9 @@
 // Works out which numbers a document's frozen labels hold in place.
 
+import ./counter { lower_means_less }
 import ./number { Number }
 import ./outline { Outline }
+import ./rows { includes }
 import ./scheme { Scheme }
 
 // What a frozen part keeps. The source is the id whose frozen label asks for it, which may be a
@@ -34,6 +36,8 @@ data Demand { label: Text, source: Text }
 // Returns a pin for each of the outline's parts that's frozen.
 pub fn pin_all(scheme: Scheme, outline: Outline, frozen: Map<Text, Text>) -> List<Pin?>
     fails FrozenError {
+  proved require outline.follows(scheme)
+
   claim if succeeds { result.size == outline.parts.size }
   claim if succeeds {
     every id, label in frozen {
@@ -51,6 +55,13 @@ pub fn pin_all(scheme: Scheme, outline: Outline, frozen: Map<Text, Text>) -> Lis
           pin.label == part.counter(scheme).label(none, pin.number)
         }
       }
+    }
+  }
+
+  // Part of a sound set of labels is never refused, and pins only labels of that set.
+  claim every sound: Map<Text, Text> {
+    if outline.allows(scheme, sound) and includes(sound, frozen) {
+      succeeds and are_from(scheme, outline, sound, result)
     }
   }
 
@@ -89,7 +100,19 @@ pub fn pin_all(scheme: Scheme, outline: Outline, frozen: Map<Text, Text>) -> Lis
       }
     }
 
+    invariant every sound: Map<Text, Text> {
+      if outline.allows(scheme, sound) and includes(sound, frozen) {
+        are_from(scheme, outline, sound, pins) and every i, demand in demands {
+          if demand is some(made) { outline.label_in(sound, i) == made.label.bytes }
+        }
+      }
+    }
+
     demand = demands[at] else continue
+    prove every sound: Map<Text, Text> {
+      if outline.allows(scheme, sound) { outline.allows_at(scheme, sound, at) }
+    }
+
     stem_at = part.stem(scheme)
     (stem, number) = part.counter(scheme).split(demand.label, stem_at is not none)
       else fail :unreadable(demand.source, frozen[demand.source])
@@ -106,4 +129,44 @@ pub fn pin_all(scheme: Scheme, outline: Outline, frozen: Map<Text, Text>) -> Lis
 
 fn own_demand(frozen: Map<Text, Text>, id: Str) -> Demand? {
   Demand { label: try frozen.get(id), source: id }
+}
+
+// Whether each pin has its part's label in `labels`, and the number that it spells.
+pub spec fn are_from(
+  scheme: Scheme,
+  outline: Outline,
+  labels: Map<Text, Text>,
+  pins: [Pin?],
+) -> Bool {
+  every at, part in outline.parts {
+    if pins.get(at) is some(some(pin)) {
+      counter = scheme.counter_for(part.kind)
+      stem = outline.label_in(labels, counter.stem_in(part.series.scope))
+      outline.label_in(labels, at) == counter.spelling(stem, pin.number)
+    }
+  }
+}
+
+pub proof fn sound_pins_increase(
+  scheme: Scheme,
+  outline: Outline,
+  labels: Map<Text, Text>,
+  pins: [Pin?],
+  i: Int,
+  j: Int,
+) {
+  require outline.follows(scheme),
+    outline.allows(scheme, labels),
+    are_from(scheme, outline, labels, pins)
+  require 0 <= i < j < outline.parts.size, pins.size == outline.parts.size
+  require outline.parts[i].series == outline.parts[j].series
+
+  claim if pins[i] is some(first) and pins[j] is some(second) { first.number < second.number }
+
+  counter = scheme.counter_for(outline.parts[j].kind)
+  stem = outline.label_in(labels, counter.stem_in(outline.parts[j].series.scope))
+  prove outline.allows_at(scheme, labels, j)
+  if pins[i] is some(first) and pins[j] is some(second) {
+    lower_means_less(counter, stem, first.number, second.number)
+  }
 }

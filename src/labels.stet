@@ -1,9 +1,10 @@
 // Gives every part of an outline its label.
 
 import ./counter { labels_differ, lower_means_less }
-import ./frozen { FrozenError, Pin, pin_all }
+import ./frozen { FrozenError, Pin, pin_all, sound_pins_increase }
 import ./number { Number }
 import ./outline { Outline, Part }
+import ./rows { includes }
 import ./scheme { Scheme }
 import ./series { Slot, assign }
 
@@ -44,6 +45,10 @@ pub fn Labeled.new(take scheme: Scheme, take outline: Outline, frozen: Map<Text,
     every id, label in frozen { result.label(id) == label }
   }
 
+  claim every sound: Map<Text, Text> {
+    if (old outline).allows(old scheme, sound) and includes(sound, frozen) { succeeds }
+  }
+
   pins = pin_all(scheme, outline, frozen)
   var slots = List<Slot>()
   for at, part in outline.parts {
@@ -56,6 +61,14 @@ pub fn Labeled.new(take scheme: Scheme, take outline: Outline, frozen: Map<Text,
   }
 
   numbers = assign(slots) catch clash {
+    prove every sound: Map<Text, Text> {
+      not (outline.allows(scheme, sound) and includes(sound, frozen))
+    } by {
+      if outline.allows(scheme, sound) and includes(sound, frozen) {
+        sound_pins_increase(scheme, outline, sound, pins, clash.earlier, clash.later)
+      }
+    }
+
     fail :out_of_order(source(pins, clash.earlier), source(pins, clash.later))
   }
 

@@ -92,6 +92,7 @@ pub spec fn nearest_numbered(scheme: Scheme, rows: [Row], place: Int?) -> Int? {
 // The nearest row at or around a place in which a counter starts again.
 pub spec fn nearest_restart(counter: Counter, rows: [Row], place: Int?) -> Int? {
   decreases (place else -1) + 1
+  claim if result is some(outer) { 0 <= outer < rows.size }
 
   at = try place
   row = try rows.get(at)
