@@ -6,7 +6,7 @@ import ./src/counter
 import ./src/frozen as freezing
 import ./src/labels { Labeled }
 import ./src/outline { Outline, rules_agree, series_agree }
-import ./src/references { References }
+import ./src/references { References, is_place, meaning_of, part_at }
 import ./src/rows as rules {
   are_sound, includes, is_document, is_numbered, share_a_series, unprinted_scope,
 }
@@ -148,6 +148,16 @@ pub fn Numbering.cite(self, target: Str, from: Str? = none) -> Text fails Refere
 // Returns the id of the node that a reference means to someone who reads it in the node `from`, or
 // outside every node if that's none.
 pub fn Numbering.resolve(self, reference: Str, from: Str? = none) -> Text fails ReferenceError {
+  claim if not is_place(@labeled(), from) {
+    fails :unknown_id(_)
+  } else {
+    match meaning_of(@labeled(), reference.bytes, part_at(@labeled(), from)) {
+      :one(at) => succeeds and @labeled().outline.find(result) == at
+      :nothing => fails :no_match(_)
+      :several => fails :ambiguous(_)
+    }
+  }
+
   @references.resolve(reference, from)
 }
 

@@ -21,6 +21,8 @@ pub fn References.cite(self, target: Str, from: Str?) -> Text fails ReferenceErr
 
 // Returns the phrases that lead to a part from `here`, innermost first.
 fn References.phrases(self, target: Size, here: Size?) -> List<Text> {
+  proved require @has(:around(here))
+
   var phrases = List<Text>(), at = target, brackets = ""
   loop {
     decreases at

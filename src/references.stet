@@ -8,11 +8,12 @@
 //
 // Here, a `Size?` that stands for a place is the position of a part, or none for the document.
 
+import ./counter { Form }
 import ./labels { Labeled }
 import ./outline { Part }
-import ./wording { connective }
+import ./wording { connective, last_connective, pieces_of }
 
-part citing
+part citing, reading
 
 pub type References {
   pub readonly labeled: Labeled,
@@ -24,6 +25,14 @@ pub type References {
   by_name: Map<(Size?, Text), List<Size>>,
   homes: Set<(Size?, Size)>,
 }
+  claim @bases.size == @labeled.labels.size
+    and every at, base in @bases { base == base_of(@labeled, at) }
+  claim lists_names(@labeled, @by_name, @bases.size)
+  claim every home: Size? {
+    every counter: Size {
+      @homes.has((home, counter)) == is_home(@labeled, home, counter)
+    }
+  }
 
 pub type ReferenceError = unknown_id(Text) | unnumbered(Text) | no_match(Text) | ambiguous(Text)
 
@@ -44,20 +53,47 @@ type Search = around(Size?) | within(Size?)
 pub fn References.new(take labeled: Labeled) -> References {
   claim identical(result.labeled, old labeled)
 
-  var index = References { labeled, bases: [], by_name: Map(), homes: Set() }
-  for at in 0..index.labeled.outline.parts.size { index.add(at) }
-  index
+  var bases = List<Size?>()
+  var by_name = Map<(Size?, Text), List<Size>>()
+  var homes = Set<(Size?, Size)>()
+  for at, part in labeled.outline.parts {
+    invariant bases.size == at and every i, base in bases { base == base_of(labeled, i) }
+    invariant lists_names(labeled, by_name, at)
+    invariant every i in 0..at {
+      homes.has((home_of(labeled, i), labeled.outline.parts[i].series.counter))
+    }
+
+    invariant every entry in homes { is_home(labeled, entry.0, entry.1) }
+
+    bases.push(
+      if part.stem(labeled.scheme) is some(stem) { bases[stem] } else { part.series.scope }
+    )
+    home = home_in(labeled, bases, at)
+    by_name.get_or_insert((home, labeled.short_label(at)), []).push(at)
+    homes.add((home, part.series.counter))
+  }
+
+  References { labeled, bases, by_name, homes }
 }
 
-fn References.add(edit self, at: Size) {
-  series = @part(at).series
-  @bases.push(
-    if @part(at).stem(@labeled.scheme) is some(stem) { @bases[stem] } else { series.scope }
-  )
+// Whether each of the first parts is listed once, under its home and short label alone.
+spec fn lists_names(labeled: Labeled, by_name: Map<(Size?, Text), List<Size>>, count: Int) -> Bool {
+  (every name, found in by_name {
+    has_no_repeats(found)
+      and every at in found { at < count and is_named(labeled, name.0, name.1.bytes, at) }
+  })
+    and every at in 0..count {
+      every name: (Size?, Text) {
+        if is_named(labeled, name.0, name.1.bytes, at) {
+          by_name.get(name) is some(found) and found.has(at)
+        }
+      }
+    }
+}
 
-  home = @home(at)
-  @by_name.get_or_insert((home, @labeled.short_label(at)), []).push(at)
-  @homes.add((home, series.counter))
+fn home_in(labeled: Labeled, bases: [Size?], at: Size) -> Size? {
+  part = labeled.outline.parts[at]
+  if part.counter(labeled.scheme).form == :bracketed { part.series.scope } else { bases[at] }
 }
 
 fn References.part(self, at: Size) -> read Part { @labeled.outline.parts[at] }
@@ -67,11 +103,23 @@ fn References.is_bracketed(self, at: Size) -> Bool {
 }
 
 fn References.home(self, at: Size) -> Size? {
-  if @is_bracketed(at) { @part(at).series.scope } else { @bases[at] }
+  claim result == home_of(@labeled, at)
+
+  home_in(@labeled, @bases, at)
 }
 
 // Returns the id of the node that a reference means in the node `from`.
 pub fn References.resolve(self, reference: Str, from: Str?) -> Text fails ReferenceError {
+  claim if not is_place(@labeled, from) {
+    fails :unknown_id(_)
+  } else {
+    match meaning_of(@labeled, reference.bytes, part_at(@labeled, from)) {
+      :one(at) => succeeds and @labeled.outline.find(result) == at
+      :nothing => fails :no_match(_)
+      :several => fails :ambiguous(_)
+    }
+  }
+
   here = @standpoint(from)
   in_document = reference.strip_suffix(connective + @labeled.scheme.document)
   var chain = in_document else reference
@@ -79,9 +127,21 @@ pub fn References.resolve(self, reference: Str, from: Str?) -> Text fails Refere
 
   loop {
     decreases chain.size
+    invariant @has(search)
+    invariant chain_meaning(@labeled, chain.bytes, search)
+      == meaning_of(@labeled, reference.bytes, here)
 
     (front, phrase) = wording.cut_last_phrase(chain)
     found = @read(phrase, search)
+    prove match phrase_meaning(@labeled, phrase.bytes, search) {
+      :one(at) => found == [at]
+      :nothing => found.size == 0
+      :several => found.size > 1
+    } by {
+      prove if found.size > 0 { found.has(found[0]) }
+      prove if found.size > 1 { found.has(found[1]) and found[0] != found[1] }
+    }
+
     if found.size > 1 { fail :ambiguous(reference) }
     [at] = found else fail :no_match(reference)
     chain = front else return @part(at).id
@@ -91,6 +151,12 @@ pub fn References.resolve(self, reference: Str, from: Str?) -> Text fails Refere
 
 // A reference in an unnumbered node reads as it would in the part around that node.
 fn References.standpoint(self, from: Str?) -> Size? fails ReferenceError {
+  claim if is_place(@labeled, from) {
+    succeeds and result == part_at(@labeled, from)
+  } else {
+    fails :unknown_id(_)
+  }
+
   id = try from
   match @labeled.outline.places.get(id) {
     some(:part(at)) => at
@@ -101,31 +167,99 @@ fn References.standpoint(self, from: Str?) -> Size? fails ReferenceError {
 
 // Returns every part that one phrase could mean.
 fn References.read(self, phrase: Str, search: Search) -> List<Size> {
+  proved require @has(search)
+
+  claim has_no_repeats(result)
+  claim every at: Size {
+    result.has(at) == could_mean(@labeled, phrase.bytes, search, at)
+  }
+
   match wording.read_phrase(phrase) {
     some(:this(kind)) => if search is :around(here) and @enclosing(kind, here) is some(at) {
       [at]
     } else {
       []
     }
-    some(:labeled(kind, label)) => {
-      labels = wording.short_labels(label)
-      var found = @find(kind, labels[0], search)
-      for bracketed in labels[1..] { found = found.flat_map(at => @named(at, bracketed).list()) }
-      found
-    }
+    some(:labeled(kind, label)) => @follow(kind, label, search)
     none => []
   }
 }
 
+// Returns the parts that a label such as 4(2)(b) leads to, if its 4 is of this kind.
+fn References.follow(self, kind: Str, label: Str, search: Search) -> List<Size> {
+  proved require @has(search)
+
+  claim has_no_repeats(result)
+  claim every at: Size {
+    result.has(at) == leads_to(@labeled, kind.bytes, pieces_of(label.bytes), search, at)
+  }
+
+  labels = wording.short_labels(label)
+  var found = @find(kind, labels[0], search)
+  for next in 1..labels.size {
+    invariant has_no_repeats(found)
+    invariant every at: Size {
+      found.has(at) == leads_to(@labeled, kind.bytes, pieces_of(label.bytes)[..next], search, at)
+    }
+
+    found = @named_in_any(found, labels[next])
+  }
+
+  found
+}
+
+fn References.named_in_any(self, homes: [Size], label: Str) -> List<Size> {
+  proved require has_no_repeats(homes)
+
+  claim has_no_repeats(result)
+  claim every at: Size {
+    result.has(at)
+      == (home_of(@labeled, at) is some(home)
+        and homes.has(home)
+        and is_named(@labeled, home, label.bytes, at))
+  }
+
+  var found = List<Size>()
+  for done, next in homes {
+    invariant has_no_repeats(found)
+    invariant every at: Size {
+      found.has(at)
+        == (home_of(@labeled, at) is some(home)
+          and homes[..done].has(home)
+          and is_named(@labeled, home, label.bytes, at))
+    }
+
+    found.extend(@named(next, label))
+  }
+
+  found
+}
+
 // Returns the nearest part of a kind at or around a place.
 fn References.enclosing(self, kind: Str, here: Size?) -> Size? {
+  claim result == nearest_of_kind(@labeled, kind.bytes, here)
+
   var at = try here
-  while @part(at).kind != kind { at = try @part(at).parent }
+  while @part(at).kind != kind {
+    decreases at
+    invariant nearest_of_kind(@labeled, kind.bytes, at)
+      == nearest_of_kind(@labeled, kind.bytes, here)
+
+    at = try @part(at).parent
+  }
+
   at
 }
 
 // Returns the parts of a kind that have a short label.
 fn References.find(self, kind: Str, label: Str, search: Search) -> List<Size> {
+  proved require @has(search)
+
+  claim has_no_repeats(result)
+  claim every at: Size {
+    result.has(at) == is_found(@labeled, kind.bytes, label.bytes, search, at)
+  }
+
   counter = @labeled.scheme.counter_of(kind) else return []
   if search is :within(some(scope)) {
     // "section 2.3 of chapter 2" names the section's own scope, and not its home.
@@ -143,13 +277,33 @@ fn References.find(self, kind: Str, label: Str, search: Search) -> List<Size> {
 }
 
 fn References.nearest_home(self, counter: Size, here: Size?) -> Size? {
+  proved require @has(:around(here))
+
+  claim result == nearest_home_of(@labeled, counter, here)
+
   var at = try here
-  while not @homes.has((at, counter)) { at = try @part(at).parent }
+  while not @homes.has((at, counter)) {
+    decreases at
+    invariant at < @bases.size
+    invariant nearest_home_of(@labeled, counter, at) == nearest_home_of(@labeled, counter, here)
+
+    at = try @part(at).parent
+  }
+
   at
 }
 
 fn References.named(self, home: Size?, label: Str) -> [Size] {
   from self
 
+  claim has_no_repeats(result)
+  claim every at: Size { result.has(at) == is_named(@labeled, home, label.bytes, at) }
+
   @by_name.get((home, label)) else []
+}
+
+spec fn References.has(self, search: Search) -> Bool {
+  match search {
+    :around(place) | :within(place) => (place else -1) < @bases.size
+  }
 }

@@ -15,7 +15,17 @@ pub fn is_citable(kind: Str) -> Bool {
 // Returns what comes before the last phrase, if anything does, and that phrase. Chains are split
 // from the end, since "of" is also the 396th label in letters.
 pub fn cut_last_phrase(chain: Str) -> (Str?, Str) {
+  claim if last_connective(chain.bytes) is some(at) {
+    result.0 is some(front)
+      and front.bytes == chain.bytes[..at]
+      and result.1.bytes == chain.bytes[at + connective.size..]
+  } else {
+    result.0 is none and result.1 == chain
+  }
+
   for at in reverse 0..chain.size {
+    invariant every later in at..chain.size { not appears_at(chain.bytes, connective.bytes, later) }
+
     if chain.bytes[at..].starts_with(connective) {
       return (chain[..at], chain[at + connective.size..])
     }
@@ -25,6 +35,16 @@ pub fn cut_last_phrase(chain: Str) -> (Str?, Str) {
 }
 
 pub fn read_phrase(text: Str) -> Phrase? {
+  claim if text.bytes.starts_with("this ") {
+    result is some(:this(kind)) and kind.bytes == text.bytes[5..]
+  } else if text.bytes.find_last(' ') is some(space) {
+    result is some(:labeled(kind, label))
+      and kind.bytes == text.bytes[..space]
+      and label.bytes == text.bytes[space + 1..]
+  } else {
+    result is none
+  }
+
   if text.strip_prefix("this ") is some(kind) { return :this(kind) }
   (kind, label) = text.cut_last(' ')
   :labeled(kind, try label)
@@ -33,9 +53,13 @@ pub fn read_phrase(text: Str) -> Phrase? {
 // Splits a label into the short label that it starts with and the bracketed ones that follow, so
 // "2.3(a)(i)" gives "2.3", "(a)" and "(i)".
 pub fn short_labels(label: Str) -> List<Str> {
+  claim result.map(piece => piece.bytes) == pieces_of(label.bytes)
+
   var found = List<Str>(), rest = label
   while rest.ends_with(")") and rest.find_last('(') is some(at) and at > 0 {
     decreases rest.size
+    invariant pieces_of(rest.bytes) + found.reversed().map(piece => piece.bytes)
+      == pieces_of(label.bytes)
 
     found.push(rest[at..])
     rest = rest[..at]
@@ -43,4 +67,24 @@ pub fn short_labels(label: Str) -> List<Str> {
 
   found.push(rest)
   found.reversed()
+}
+
+pub spec fn last_connective(chain: [u8]) -> Int? {
+  claim if result is some(at) { appears_at(chain, connective.bytes, at) }
+  claim every later in (result else -1) + 1..chain.size {
+    not appears_at(chain, connective.bytes, later)
+  }
+
+  range_list(0, chain.size).find_last_where(at => appears_at(chain, connective.bytes, at))
+}
+
+pub spec fn pieces_of(label: [u8]) -> [[u8]] {
+  decreases label.size
+  claim result.size > 0
+
+  if label.last() == ')' and label.find_last('(') is some(at) and at > 0 {
+    pieces_of(label[..at]) + [label[at..]]
+  } else {
+    [label]
+  }
 }
