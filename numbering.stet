@@ -6,7 +6,7 @@ import ./src/counter
 import ./src/frozen as freezing
 import ./src/labels { Labeled }
 import ./src/outline { Outline, rules_agree, series_agree }
-import ./src/references { References, is_place, meaning_of, part_at }
+import ./src/references { References, is_place, meaning_of, part_at, wording_of }
 import ./src/rows as rules {
   are_sound, includes, is_document, is_numbered, share_a_series, unprinted_scope,
 }
@@ -141,6 +141,11 @@ pub fn Numbering.labels(self) -> Map<Text, Text> {
 // if that's none. It leaves out what that reader can tell from where they are.
 pub fn Numbering.cite(self, target: Str, from: Str? = none) -> Text fails ReferenceError {
   claim if succeeds { @resolve(result, from) == target }
+  claim succeeds == (@label(target) is not none and is_place(@labeled(), from))
+  claim if succeeds {
+    @labeled().outline.find(target) is some(at)
+      and result == wording_of(@labeled(), at, part_at(@labeled(), from))
+  }
 
   @references.cite(target, from)
 }

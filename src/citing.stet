@@ -4,6 +4,11 @@ part of references
 
 pub fn References.cite(self, target: Str, from: Str?) -> Text fails ReferenceError {
   claim if succeeds { @resolve(result, from) == target }
+  claim succeeds == (@labeled.outline.find(target) is not none and is_place(@labeled, from))
+  claim if succeeds {
+    @labeled.outline.find(target) is some(at)
+      and result == wording_of(@labeled, at, part_at(@labeled, from))
+  }
 
   at = match @labeled.outline.places.get(target) {
     some(:part(found)) => found
@@ -11,40 +16,77 @@ pub fn References.cite(self, target: Str, from: Str?) -> Text fails ReferenceErr
     none => fail :unknown_id(target)
   }
 
-  reference = @phrases(at, @standpoint(from)).join(connective)
-
-  // A wrong reference in a contract is worse than none, so each one is read back.
-  meaning = @resolve(reference, from) catch e { panic("a reference was worded badly: {e}") }
-  if meaning != target { panic("a reference leads to the wrong node") }
-  reference
+  here = @standpoint(from)
+  proof wording_reads_back(@labeled, at, here, none)
+  phrases = @phrases(at, here)
+  proof joined_is_join(phrases)
+  phrases.join(connective)
 }
 
 // Returns the phrases that lead to a part from `here`, innermost first.
 fn References.phrases(self, target: Size, here: Size?) -> List<Text> {
-  proved require @has(:around(here))
+  proved require target < @bases.size and @has(:around(here))
+
+  claim joined(result) == wording_of(@labeled, target, here)
 
   var phrases = List<Text>(), at = target, brackets = ""
+
+  // The part that the phrase under way will mean, once its brackets have been followed.
+  spec var meant = target
   loop {
     decreases at
+    invariant at <= meant < @bases.size
+    invariant if brackets.is_empty() { at == meant } else { not is_this(@labeled, meant, here) }
+    invariant head_of(@labeled, meant, here) == head_of(@labeled, at, here)
+    invariant label_of(@labeled, meant, here) == label_of(@labeled, at, here) + brackets.bytes
+    invariant wording_of(@labeled, target, here)
+      == chained(joined(phrases), wording_of(@labeled, meant, here))
 
     kind = @part(at).kind
     if brackets.is_empty() and @enclosing(kind, here) == at { return phrases + ["this {kind}"] }
 
     label = @labeled.short_label(at)
+    proof printed_shape(@labeled, at)
     phrase = "{kind} {label}{brackets}"
-    if @find(kind, label, :around(here)) == [at] { return phrases + [phrase] }
+    if @is_only(at, label, :around(here)) { return phrases + [phrase] }
 
-    // (b) joins the label of its scope, unless another counter has a (b) there too.
-    scope = @part(at).series.scope
-    if @is_bracketed(at) and scope is some(stem) and @named(stem, label) == [at] {
+    if @scope_to_join(at, label) is some(stem) {
       brackets = label + brackets
       at = stem
       continue
     }
 
+    prove head_of(@labeled, meant, here) == at
+      and phrase == kind_of(@labeled, at) + [' '] + label_of(@labeled, meant, here)
     phrases.push(phrase)
     brackets = ""
-    outer = if @find(kind, label, :within(@home(at))) == [at] { @home(at) } else { scope }
+    outer = if @is_only(at, label, :within(@home(at))) { @home(at) } else { @part(at).series.scope }
+    prove outer == outer_of(@labeled, at)
     at = outer else return phrases + [@labeled.scheme.document]
+    spec meant = at
   }
+}
+
+// Whether a part is the only one of its kind that its short label could mean.
+fn References.is_only(self, at: Size, label: Str, search: Search) -> Bool {
+  proved require at < @bases.size and label == @labeled.printed(at) and @has(search)
+
+  claim result == is_clear(@labeled, at, search)
+
+  found = @find(@part(at).kind, label, search)
+  proof only_item(found, at)
+  found == [at]
+}
+
+// (b) can join the label of its scope, unless another counter has a (b) there too.
+fn References.scope_to_join(self, at: Size, label: Str) -> Size? {
+  proved require at < @bases.size and label == @labeled.printed(at)
+
+  claim result == joinable_scope(@labeled, at)
+
+  if not @is_bracketed(at) { return none }
+  scope = try @part(at).series.scope
+  alike = @named(scope, label)
+  proof only_item(alike, at)
+  if alike == [at] { scope } else { none }
 }

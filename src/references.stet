@@ -9,11 +9,12 @@
 // Here, a `Size?` that stands for a place is the position of a part, or none for the document.
 
 import ./counter { Form }
-import ./labels { Labeled }
+import ./labels { Labeled, stem_label }
 import ./outline { Part }
-import ./wording { connective, last_connective, pieces_of }
+import ./style
+import ./wording { chained, connective, is_one_phrase, last_connective, last_kind, pieces_of }
 
-part citing, reading
+part citing, reading, phrasing, proofs/citing
 
 pub type References {
   pub readonly labeled: Labeled,

@@ -1,7 +1,7 @@
 // The counters of one sort of document, checked against each other.
 
 import ./counter { Counter }
-import ./wording
+import ./wording { connective, is_safe_kind, last_kind }
 
 pub type Scheme {
   pub readonly counters: List<Counter>,
@@ -19,6 +19,13 @@ pub type Scheme {
   // Only a numbered node is a scope.
   claim every counter in @counters {
     every kind in counter.restarts_in { is_numbered(@kinds, kind) }
+  }
+
+  // Neither a numbered kind nor the document's name can make a reference read in two ways.
+  claim every kind, counter in @kinds {
+    if counter is not none {
+      is_safe_kind(kind.bytes) and last_kind(connective.bytes + @document.bytes) != kind.bytes
+    }
   }
 
 pub type SchemeError = repeated_kind(Text) | unnumbered_scope(Text) | ambiguous_name(Text)
@@ -53,10 +60,12 @@ pub fn Scheme.new(
 
   var kinds = Map<Text, Size?>()
   for at, counter in counters {
-    invariant lists_all(kinds, counters[..at]) and every _, found in kinds { found is not none }
+    invariant lists_all(kinds, counters[..at])
+      and every known, found in kinds { found is not none and is_safe_kind(known.bytes) }
 
     for done, kind in counter.kinds {
-      invariant lists_all(kinds, counters[..at]) and every _, found in kinds { found is not none }
+      invariant lists_all(kinds, counters[..at])
+        and every known, found in kinds { found is not none and is_safe_kind(known.bytes) }
       invariant every earlier in counter.kinds[..done] { kinds.get(earlier) == some(some(at)) }
 
       if not wording.is_citable(kind) { fail :ambiguous_name(kind) }
@@ -66,7 +75,10 @@ pub fn Scheme.new(
 
   for done, kind in unnumbered {
     invariant lists_all(kinds, counters)
-    invariant every known, found in kinds { found is not none or unnumbered.has(known) }
+    invariant every known, found in kinds {
+      if found is none { unnumbered.has(known) } else { is_safe_kind(known.bytes) }
+    }
+
     invariant every known in unnumbered[..done] { kinds.has(known) }
 
     declare(edit kinds, kind, none)
@@ -97,7 +109,11 @@ spec fn lists_all(kinds: Map<Text, Size?>, counters: [Counter]) -> Bool {
 fn is_numbered(kinds: Map<Text, Size?>, kind: Str) -> Bool { kinds.get(kind) is some(some(_)) }
 
 fn could_name_a_part(kinds: Map<Text, Size?>, name: Str) -> Bool {
-  chain = wording.connective + name
+  claim every kind, counter in kinds {
+    if counter is not none and last_kind(connective.bytes + name.bytes) == kind.bytes { result }
+  }
+
+  chain = connective + name
   match wording.read_phrase(wording.cut_last_phrase(chain).1) {
     some(:this(kind) | :labeled(kind, _)) => is_numbered(kinds, kind)
     none => false

@@ -3,13 +3,18 @@
 // A reference is a chain of phrases joined by "of". A phrase is a kind and a label, or "this" and a
 // kind. The chain may end with the name of the document.
 
+part proofs/wording
+
 pub type Phrase = this(kind: Str) | labeled(kind: Str, label: Str)
 
 pub const connective = " of "
 
 // With either of these words in a kind, a reference could be read in two ways.
 pub fn is_citable(kind: Str) -> Bool {
-  not kind.split(' ').any(word => word == "of" or word == "this")
+  claim result == is_safe_kind(kind.bytes)
+
+  words = " {kind} "
+  not words.contains(" of ") and not words.contains(" this ")
 }
 
 // Returns what comes before the last phrase, if anything does, and that phrase. Chains are split
@@ -67,6 +72,17 @@ pub fn short_labels(label: Str) -> List<Str> {
 
   found.push(rest)
   found.reversed()
+}
+
+pub spec fn is_safe_kind(kind: [u8]) -> Bool {
+  words = [' '] + kind + [' ']
+  not words.contains(" of ") and not words.contains(" this ")
+}
+
+// The kind that a chain's last phrase would be taken to name.
+pub spec fn last_kind(chain: [u8]) -> [u8]? {
+  phrase = if last_connective(chain) is some(at) { chain[at + connective.size..] } else { chain }
+  if phrase.starts_with("this ") { phrase[5..] } else { phrase[..try phrase.find_last(' ')] }
 }
 
 pub spec fn last_connective(chain: [u8]) -> Int? {

@@ -1,0 +1,214 @@
+// The wording that `cite` gives is read back as its target.
+
+part of references
+
+// Reading a part's wording leads to that part, and any phrases before it are then read in there.
+proof fn wording_reads_back(labeled: Labeled, at: Size, here: Size?, front: [u8]?) {
+  require at < labeled.labels.size
+  decreases at
+
+  claim meaning_of(labeled, chained(front, wording_of(labeled, at, here)), here)
+    == read_on(labeled, front, at)
+
+  head = head_of(labeled, at, here)
+  phrase = kind_of(labeled, head) + [' '] + label_of(labeled, at, here)
+  if is_this(labeled, at, here) {
+    this_reads_back(labeled, at, here, front)
+  } else if is_clear(labeled, head, :around(here)) {
+    phrase_reads_back(labeled, at, here, front, :around(here))
+    is_not_the_document(labeled, head, chained(front, phrase))
+  } else {
+    outer_is_enough(labeled, head)
+    phrase_reads_back(labeled, at, here, front, :within(outer_of(labeled, head)))
+    if outer_of(labeled, head) is some(outer) {
+      wording_reads_back(labeled, outer, here, chained(front, phrase))
+      prove chained(front, wording_of(labeled, at, here))
+        == chained(chained(front, phrase), wording_of(labeled, outer, here))
+    } else {
+      ending = connective.bytes + labeled.scheme.document.bytes
+      prove chained(front, wording_of(labeled, at, here)) == chained(front, phrase) + ending
+      prove (chained(front, phrase) + ending).ends_with(ending)
+    }
+  }
+}
+
+spec fn read_on(labeled: Labeled, front: [u8]?, at: Size) -> Meaning {
+  if front is some(chain) { chain_meaning(labeled, chain, :within(at)) } else { :one(at) }
+}
+
+proof fn this_reads_back(labeled: Labeled, at: Size, here: Size?, front: [u8]?) {
+  require at < labeled.labels.size, is_this(labeled, at, here)
+
+  claim meaning_of(labeled, chained(front, "this ".bytes + kind_of(labeled, at)), here)
+    == read_on(labeled, front, at)
+
+  phrase = "this ".bytes + kind_of(labeled, at)
+  kind_is_safe(labeled, at)
+  wording.this_is_one_phrase(kind_of(labeled, at))
+  prove phrase.starts_with("this ") and phrase[5..] == kind_of(labeled, at)
+  prove could_mean(labeled, phrase, :around(here), at)
+  last_phrase_is_read_first(labeled, front, phrase, :around(here), at)
+  prove last_kind(chained(front, phrase)) == kind_of(labeled, at)
+  is_not_the_document(labeled, at, chained(front, phrase))
+}
+
+proof fn phrase_reads_back(labeled: Labeled, at: Size, here: Size?, front: [u8]?, search: Search) {
+  require at < labeled.labels.size, is_clear(labeled, head_of(labeled, at, here), search)
+
+  spec kind = kind_of(labeled, head_of(labeled, at, here))
+  spec phrase = kind + [' '] + label_of(labeled, at, here)
+  claim chain_meaning(labeled, chained(front, phrase), search) == read_on(labeled, front, at)
+  claim last_kind(chained(front, phrase)) == kind
+
+  kind_is_safe(labeled, head_of(labeled, at, here))
+  label_reads_back(labeled, at, here, search)
+  wording.labeled_is_one_phrase(kind, label_of(labeled, at, here))
+  prove phrase[..kind.size] == kind and phrase[kind.size + 1..] == label_of(labeled, at, here)
+  prove every other in 0..labeled.labels.size {
+    could_mean(labeled, phrase, search, other) == (other == at)
+  }
+
+  prove could_mean(labeled, phrase, search, at)
+  last_phrase_is_read_first(labeled, front, phrase, search, at)
+}
+
+proof fn last_phrase_is_read_first(
+  labeled: Labeled,
+  front: [u8]?,
+  phrase: [u8],
+  search: Search,
+  at: Size,
+) {
+  require is_one_phrase(phrase), phrase_meaning(labeled, phrase, search) == :one(at)
+
+  claim chain_meaning(labeled, chained(front, phrase), search) == read_on(labeled, front, at)
+  claim last_kind(chained(front, phrase)) == last_kind(phrase) and last_connective(phrase) is none
+
+  wording.chain_comes_apart(front, phrase)
+  wording.chain_comes_apart(none, phrase)
+  if front is some(inner) {
+    prove chained(front, phrase)[..inner.size] == inner
+      and chained(front, phrase)[inner.size + 4..] == phrase
+  }
+}
+
+proof fn label_reads_back(labeled: Labeled, at: Size, here: Size?, search: Search) {
+  require at < labeled.labels.size, is_clear(labeled, head_of(labeled, at, here), search)
+  decreases at
+
+  spec kind = kind_of(labeled, head_of(labeled, at, here))
+  spec label = label_of(labeled, at, here)
+  claim label.size > 0 and not label.has(' ')
+  claim every other in 0..labeled.labels.size {
+    leads_to(labeled, kind, pieces_of(label), search, other) == (other == at)
+  }
+
+  printed_shape(labeled, at)
+  if stem_to_add(labeled, at, here) is some(stem) {
+    label_reads_back(labeled, stem, here, search)
+    front = label_of(labeled, stem, here)
+    prove label[front.size] == '(' and label.find_last('(') == front.size
+    prove label[..front.size] == front and label[front.size..] == labeled.printed(at)
+    prove pieces_of(label) == pieces_of(front) + [labeled.printed(at)]
+    prove pieces_of(label)[..pieces_of(label).size - 1] == pieces_of(front)
+  } else {
+    prove pieces_of(label) == [label]
+  }
+}
+
+// Where its home isn't enough to tell a part from the others, its own scope is.
+proof fn outer_is_enough(labeled: Labeled, at: Size) {
+  require at < labeled.labels.size
+
+  claim is_clear(labeled, at, :within(outer_of(labeled, at)))
+
+  part = labeled.outline.parts[at]
+  search: Search = :within(part.series.scope)
+  prove is_called(labeled, kind_of(labeled, at), labeled.printed(at), at)
+  prove is_found(labeled, kind_of(labeled, at), labeled.printed(at), search, at)
+  prove every other in 0..labeled.labels.size {
+    if is_found(labeled, kind_of(labeled, at), labeled.printed(at), search, other) { other == at }
+  } by {
+    rival = labeled.outline.parts[other]
+    prove rival.kind == part.kind
+    if rival.series.scope != part.series.scope {
+      // Only a dotted or dashed label is at home outside its scope, and it has its separator.
+      style.spelling_reads_back(labeled.scheme.counter_for(part.kind).style, labeled.numbers[at])
+      if rival.series.scope is some(scope) {
+        prove labeled.printed(other).get(labeled.labels[scope].size) is some('.' | '-')
+      }
+    }
+
+    prove rival.series == part.series
+    prove labeled.labels[other] == labeled.labels[at]
+  }
+}
+
+proof fn printed_shape(labeled: Labeled, at: Size) {
+  require at < labeled.labels.size
+
+  spec label = labeled.printed(at)
+  claim label.size > 0 and not label.has(' ')
+  claim (label.last() == ')') == (form_of(labeled, at) == :bracketed)
+  claim if form_of(labeled, at) == :bracketed { label.find_last('(') == 0 }
+
+  label_has_no_space(labeled, at)
+  style.spelling_reads_back(
+    labeled.scheme.counter_for(labeled.outline.parts[at].kind).style,
+    labeled.numbers[at],
+  )
+  prove if form_of(labeled, at) == :bracketed { label[0] == '(' }
+}
+
+proof fn label_has_no_space(labeled: Labeled, at: Size) {
+  require at < labeled.labels.size
+  decreases at
+
+  claim not labeled.labels[at].bytes.has(' ')
+
+  part = labeled.outline.parts[at]
+  style.spelling_reads_back(labeled.scheme.counter_for(part.kind).style, labeled.numbers[at])
+  if part.series.scope is some(scope) { label_has_no_space(labeled, scope) }
+  prove not (stem_label(labeled.scheme, part, labeled.labels) else []).has(' ')
+}
+
+proof fn is_not_the_document(labeled: Labeled, at: Size, chain: [u8]) {
+  require at < labeled.labels.size, last_kind(chain) == kind_of(labeled, at)
+
+  claim not chain.ends_with(connective.bytes + labeled.scheme.document.bytes)
+
+  kind_is_safe(labeled, at)
+  if chain.ends_with(connective.bytes + labeled.scheme.document.bytes) {
+    wording.ending_has_last_kind(chain, labeled.scheme.document.bytes)
+  }
+}
+
+proof fn kind_is_safe(labeled: Labeled, at: Size) {
+  require at < labeled.labels.size
+
+  claim wording.is_safe_kind(kind_of(labeled, at))
+  claim last_kind(connective.bytes + labeled.scheme.document.bytes) != kind_of(labeled, at)
+
+  prove labeled.scheme.counter_of(labeled.outline.parts[at].kind) is not none
+}
+
+proof fn only_item(found: [Size], at: Size) {
+  require has_no_repeats(found)
+
+  claim (found == [at]) == (found.has(at) and every other in found { other == at })
+
+  prove if found.size > 1 { found[0] != found[1] }
+}
+
+spec fn joined(phrases: [Text]) -> [u8]? {
+  last = try phrases.last()
+  chained(joined(phrases[..phrases.size - 1]), last.bytes)
+}
+
+proof fn joined_is_join(phrases: [Text]) {
+  decreases phrases.size
+
+  claim if phrases.size > 0 { joined(phrases) == phrases.join(connective) }
+
+  if phrases.size > 0 { joined_is_join(phrases[..phrases.size - 1]) }
+}
