@@ -52,11 +52,19 @@ pub fn Numbering.new<T: Tree>(
 // The same for a tree that's kept some other way, such as a list of headings or a table.
 pub fn Numbering.of_rows(scheme: Scheme, rows: [Row], frozen: Map<Text, Text> = Map()) -> Numbering
     fails OutlineError | FrozenError {
+  claim never panics
+  claim terminates
+  claim (fails OutlineError) == not is_document(scheme, rows)
+
+  // References are worded and read in this scheme and these rows.
+  claim if succeeds {
+    identical(result.labeled().scheme, scheme) and result.labeled().outline.describes(scheme, rows)
+  }
+
+  // A frozen label never changes.
   claim if succeeds {
     every id, label in frozen { result.label(id) == label }
   }
-
-  claim (fails OutlineError) == not is_document(scheme, rows)
 
   // Every numbered row has a label, and the labels keep the rules.
   claim if succeeds {
@@ -124,6 +132,7 @@ pub fn Numbering.label(self, id: Str) -> Str? { @labeled().label(id) }
 
 // Returns what's printed beside a node: "(b)" for 4(2)(b), but "2.3" for 2.3.
 pub fn Numbering.short_label(self, id: Str) -> Text? {
+  claim never panics
   claim (result is none) == (@label(id) is none)
 
   @labeled().short_label(try @labeled().outline.find(id))
@@ -131,6 +140,7 @@ pub fn Numbering.short_label(self, id: Str) -> Text? {
 
 // Returns every label by its node's id, in reading order.
 pub fn Numbering.labels(self) -> Map<Text, Text> {
+  claim never panics
   claim every id: Text { result.get(id) == @label(id) }
   claim result.keys() == @labeled().outline.parts.map(part => part.id)
 
@@ -140,6 +150,8 @@ pub fn Numbering.labels(self) -> Map<Text, Text> {
 // Words a reference to `target` for someone who reads it in the node `from`, or outside every node
 // if that's none. It leaves out what that reader can tell from where they are.
 pub fn Numbering.cite(self, target: Str, from: Str? = none) -> Text fails ReferenceError {
+  claim never panics
+  claim terminates
   claim if succeeds { @resolve(result, from) == target }
   claim succeeds == (@label(target) is not none and is_place(@labeled(), from))
   claim if succeeds {
@@ -153,6 +165,8 @@ pub fn Numbering.cite(self, target: Str, from: Str? = none) -> Text fails Refere
 // Returns the id of the node that a reference means to someone who reads it in the node `from`, or
 // outside every node if that's none.
 pub fn Numbering.resolve(self, reference: Str, from: Str? = none) -> Text fails ReferenceError {
+  claim never panics
+  claim terminates
   claim if not is_place(@labeled(), from) {
     fails :unknown_id(_)
   } else {

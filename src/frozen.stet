@@ -38,6 +38,8 @@ pub fn pin_all(scheme: Scheme, outline: Outline, frozen: Map<Text, Text>) -> Lis
     fails FrozenError {
   proved require outline.follows(scheme)
 
+  claim never panics
+  claim terminates
   claim if succeeds { result.size == outline.parts.size }
   claim if succeeds {
     every id, label in frozen {
@@ -78,6 +80,10 @@ pub fn pin_all(scheme: Scheme, outline: Outline, frozen: Map<Text, Text>) -> Lis
     invariant demands.size == outline.parts.size and pins.size == outline.parts.size
     invariant every id, label in frozen {
       outline.find(id) is some(i) and demands[i] is some(demand) and demand.label == label
+    }
+
+    invariant every demand in demands {
+      if demand is some(made) { frozen.has(made.source) }
     }
 
     invariant every i in 0..at { pins[i] is none }

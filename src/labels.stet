@@ -37,6 +37,8 @@ pub fn Labeled.new(take scheme: Scheme, take outline: Outline, frozen: Map<Text,
     fails FrozenError {
   proved require outline.follows(scheme)
 
+  claim never panics
+  claim terminates
   claim if succeeds {
     identical(result.scheme, old scheme) and identical(result.outline, old outline)
   }
@@ -130,7 +132,10 @@ pub fn Labeled.by_id(self) -> Map<Text, Text> {
 // A bracketed label can do without its stem, as 4(2)(b) becomes (b). No reader would take 3 for
 // 2.3.
 pub fn Labeled.short_label(self, at: Size) -> Text {
-  claim at < @labels.size and result == @printed(at)
+  proved require at < @labels.size
+
+  claim never panics
+  claim result == @printed(at)
 
   counter = @outline.parts[at].counter(@scheme)
   if counter.form == :bracketed { counter.label(none, @numbers[at]) } else { @labels[at] }

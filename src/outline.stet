@@ -57,6 +57,8 @@ OutlineError is Shown {
 type Context { part: Size?, scopes: List<Size?> }
 
 pub fn Outline.new(scheme: Scheme, rows: [Row]) -> Outline fails OutlineError {
+  claim never panics
+  claim terminates
   claim succeeds == is_document(scheme, rows)
   claim if succeeds { result.describes(scheme, rows) }
 
@@ -129,6 +131,9 @@ pub fn Outline.new(scheme: Scheme, rows: [Row]) -> Outline fails OutlineError {
 }
 
 fn Context.enter(edit self, scheme: Scheme, kind: Str, part: Size) {
+  proved require @scopes.size == scheme.counters.size
+
+  claim never panics
   claim @part == part and @scopes.size == old @scopes.size
   claim every at, counter in scheme.counters {
     @scopes.get(at)

@@ -52,6 +52,8 @@ ReferenceError is Shown {
 type Search = around(Size?) | within(Size?)
 
 pub fn References.new(take labeled: Labeled) -> References {
+  claim never panics
+  claim terminates
   claim identical(result.labeled, old labeled)
 
   var bases = List<Size?>()

@@ -109,10 +109,15 @@ fn write_letters(whole: Whole) -> List<u8> {
   claim letters_value(result) == whole
   claim terminates
 
-  if whole == 0 { return [] }
+  var numeral = List<u8>(), rest = whole
+  while rest > 0 {
+    invariant letters_of(rest) + numeral == letters_of(whole)
 
-  // allow(deep-input): each call divides by 26, so an Int needs at most 14.
-  write_letters((whole - 1) / 26) + ['a' + u8((whole - 1) % 26)]
+    numeral.insert(0, 'a' + u8((rest - 1) % 26))
+    rest = (rest - 1) / 26
+  }
+
+  numeral
 }
 
 fn read_letters(numeral: [u8]) -> Whole? {
