@@ -12,3 +12,10 @@ test "a kind may be several words" {
   expect read_phrase("this table note") == :this("table note")
   expect read_phrase("table") is none
 }
+
+test "a kind can't have the word \"of\" or \"this\", but may have those letters" {
+  expect not is_citable(
+    each("of", "this", "of note", "note of", "bill of sale", "this note", "note this")
+  )
+  expect is_citable(each("proof", "offer", "proof note", "thistle", "Of", "§"))
+}
