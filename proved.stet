@@ -1,6 +1,7 @@
-// Laws about several calls. Only the prover reads this file.
+// Laws about several calls, and a tree to prove the generic code on. Only the prover reads this
+// file.
 
-import ./numbering { Numbering, Row, Scheme }
+import ./numbering { Numbering, Row, Scheme, Tree }
 import ./src/rows {
   are_sound, has_sound_label, includes, is_document, label_at, scope_of, share_a_series,
 }
@@ -67,4 +68,17 @@ proof fn inserting_keeps_labels_sound(
       share_a_series(scheme, after, other, position) == share_a_series(scheme, before, i, at)
     }
   }
+}
+
+// Generic code is proved for the types that it's given, and a Node can have any shape at all.
+pub data Node { name: Text, sort: Text, inside: List<Node> }
+
+Node is Tree {
+  fn id(self) -> Text { @name }
+  fn kind(self) -> Text { @sort }
+  fn children(self) -> [Node] { @inside }
+}
+
+pub fn number_tree(scheme: Scheme, roots: [Node], frozen: Map<Text, Text>) -> Numbering {
+  Numbering(scheme, roots, frozen)
 }

@@ -122,7 +122,11 @@ fn could_name_a_part(kinds: Map<Text, Size?>, name: Str) -> Bool {
 
 internal fn Scheme.knows(self, kind: Str) -> Bool { @kinds.has(kind) }
 
-internal fn Scheme.counter_of(self, kind: Str) -> Size? { try @kinds.get(kind) }
+internal fn Scheme.counter_of(self, kind: Str) -> Size? {
+  claim every at, counter in @counters { (result == at) == counter.kinds.has(kind) }
+
+  try @kinds.get(kind)
+}
 
 // The counter that numbers a kind, or an empty one if none does.
 internal spec fn Scheme.counter_for(self, kind: Str) -> Counter {
