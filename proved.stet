@@ -25,7 +25,6 @@ pub fn amend(
   if kept.any((id, label) => labels.get(id) != label) { return }
 
   proof inserting_keeps_labels_sound(scheme, before, after, positions, labels)
-  prove includes(labels, kept)
   _ = Numbering.of_rows(scheme, after, kept)
 }
 
@@ -64,9 +63,6 @@ proof fn inserting_keeps_labels_sound(
 
   prove every at, position in positions { has_sound_label(scheme, after, labels, position) } by {
     prove has_sound_label(scheme, before, labels, at)
-    prove every i, other in positions {
-      share_a_series(scheme, after, other, position) == share_a_series(scheme, before, i, at)
-    }
   }
 }
 

@@ -171,7 +171,6 @@ pub proof fn sound_pins_increase(
 
   counter = scheme.counter_for(outline.parts[j].kind)
   stem = outline.label_in(labels, counter.stem_in(outline.parts[j].series.scope))
-  prove outline.allows_at(scheme, labels, j)
   if pins[i] is some(first) and pins[j] is some(second) {
     lower_means_less(counter, stem, first.number, second.number)
   }

@@ -1,6 +1,6 @@
 // Gives every part of an outline its label.
 
-import ./counter { labels_differ, lower_means_less }
+import ./counter { labels_differ }
 import ./frozen { FrozenError, Pin, pin_all, sound_pins_increase }
 import ./number { Number }
 import ./outline { Outline, Part }
@@ -172,17 +172,5 @@ proof fn own_labels_are_allowed(labeled: Labeled, by_id: Map<Text, Text>) {
 
   claim every at in 0..labeled.outline.parts.size {
     labeled.outline.allows_at(labeled.scheme, by_id, at)
-  } by {
-    part = labeled.outline.parts[at]
-    counter = labeled.scheme.counter_for(part.kind)
-    stem = stem_label(labeled.scheme, part, labeled.labels)
-    prove labeled.outline.label_in(by_id, counter.stem_in(part.series.scope)) == stem
-    prove every i in 0..at {
-      if labeled.outline.parts[i].series == part.series {
-        counter.is_lower(stem, labeled.labels[i].bytes, labeled.labels[at].bytes)
-      }
-    } by {
-      lower_means_less(counter, stem, labeled.numbers[i], labeled.numbers[at])
-    }
   }
 }

@@ -65,22 +65,12 @@ pub fn Outline.new(scheme: Scheme, rows: [Row]) -> Outline fails OutlineError {
   // The open rows are the latest one and those around it, outermost first.
   var parts = List<Part>(), places = Map<Text, Place>(), open = List<(Size, Context)>()
   for at, row in rows {
-    invariant is_document(scheme, rows[..at])
     invariant every part in parts { part.row < at and is_right(scheme, rows, parts, part) }
     invariant every i in 0..at { is_placed(scheme, rows, parts, places, i) }
     invariant every id, _ in places {
       any i in 0..at { rows[i].id == id }
     }
 
-    invariant every i, part in parts {
-      (part.series.scope else -1) < i and (part.parent else -1) < i
-    }
-
-    invariant every j, later in parts {
-      every i in 0..j { parts[i].row < later.row }
-    }
-
-    invariant every i, part in parts { places.get(part.id) == :part(i) }
     invariant every id, place in places {
       match place {
         :part(i) => i < parts.size and parts[i].id == id

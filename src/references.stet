@@ -130,7 +130,6 @@ pub fn References.resolve(self, reference: Str, from: Str?) -> Text fails Refere
 
   loop {
     decreases chain.size
-    invariant @has(search)
     invariant chain_meaning(@labeled, chain.bytes, search)
       == meaning_of(@labeled, reference.bytes, here)
 
@@ -200,7 +199,7 @@ fn References.follow(self, kind: Str, label: Str, search: Search) -> List<Size> 
   labels = wording.short_labels(label)
   var found = @find(kind, labels[0], search)
   for next in 1..labels.size {
-    invariant has_no_repeats(found)
+    // What's found is what the labels so far lead to.
     invariant every at: Size {
       found.has(at) == leads_to(@labeled, kind.bytes, pieces_of(label.bytes)[..next], search, at)
     }
@@ -224,7 +223,6 @@ fn References.named_in_any(self, homes: [Size], label: Str) -> List<Size> {
 
   var found = List<Size>()
   for done, next in homes {
-    invariant has_no_repeats(found)
     invariant every at: Size {
       found.has(at)
         == (home_of(@labeled, at) is some(home)

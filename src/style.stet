@@ -129,10 +129,7 @@ fn read_letters(numeral: [u8]) -> Whole? {
   }
 
   var whole: Whole = 0
-  for at, letter in numeral {
-    invariant whole == letters_value(numeral[..at])
-
-    proof letters_grow(numeral, at + 1)
+  for letter in numeral {
     if letter is not 'a'..='z' { return none }
     whole = try (try whole.checked_mul(26)).checked_add(Int(letter - 'a') + 1)
   }

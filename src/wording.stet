@@ -29,8 +29,6 @@ pub fn cut_last_phrase(chain: Str) -> (Str?, Str) {
   }
 
   for at in reverse 0..chain.size {
-    invariant every later in at..chain.size { not appears_at(chain.bytes, connective.bytes, later) }
-
     if chain.bytes[at..].starts_with(connective) {
       return (chain[..at], chain[at + connective.size..])
     }

@@ -22,12 +22,6 @@ proof fn wording_reads_back(labeled: Labeled, at: Size, here: Size?, front: [u8]
     phrase_reads_back(labeled, at, here, front, :within(outer_of(labeled, head)))
     if outer_of(labeled, head) is some(outer) {
       wording_reads_back(labeled, outer, here, chained(front, phrase))
-      prove chained(front, wording_of(labeled, at, here))
-        == chained(chained(front, phrase), wording_of(labeled, outer, here))
-    } else {
-      ending = connective.bytes + labeled.scheme.document.bytes
-      prove chained(front, wording_of(labeled, at, here)) == chained(front, phrase) + ending
-      prove (chained(front, phrase) + ending).ends_with(ending)
     }
   }
 }
@@ -43,12 +37,9 @@ proof fn this_reads_back(labeled: Labeled, at: Size, here: Size?, front: [u8]?) 
     == read_on(labeled, front, at)
 
   phrase = "this ".bytes + kind_of(labeled, at)
-  kind_is_safe(labeled, at)
   wording.this_is_one_phrase(kind_of(labeled, at))
-  prove phrase.starts_with("this ") and phrase[5..] == kind_of(labeled, at)
   prove could_mean(labeled, phrase, :around(here), at)
   last_phrase_is_read_first(labeled, front, phrase, :around(here), at)
-  prove last_kind(chained(front, phrase)) == kind_of(labeled, at)
   is_not_the_document(labeled, at, chained(front, phrase))
 }
 
@@ -60,13 +51,8 @@ proof fn phrase_reads_back(labeled: Labeled, at: Size, here: Size?, front: [u8]?
   claim chain_meaning(labeled, chained(front, phrase), search) == read_on(labeled, front, at)
   claim last_kind(chained(front, phrase)) == kind
 
-  kind_is_safe(labeled, head_of(labeled, at, here))
   label_reads_back(labeled, at, here, search)
   wording.labeled_is_one_phrase(kind, label_of(labeled, at, here))
-  prove phrase[..kind.size] == kind and phrase[kind.size + 1..] == label_of(labeled, at, here)
-  prove every other in 0..labeled.labels.size {
-    could_mean(labeled, phrase, search, other) == (other == at)
-  }
 
   prove could_mean(labeled, phrase, search, at)
   last_phrase_is_read_first(labeled, front, phrase, search, at)
@@ -85,11 +71,6 @@ proof fn last_phrase_is_read_first(
   claim last_kind(chained(front, phrase)) == last_kind(phrase) and last_connective(phrase) is none
 
   wording.chain_comes_apart(front, phrase)
-  wording.chain_comes_apart(none, phrase)
-  if front is some(inner) {
-    prove chained(front, phrase)[..inner.size] == inner
-      and chained(front, phrase)[inner.size + 4..] == phrase
-  }
 }
 
 proof fn label_reads_back(labeled: Labeled, at: Size, here: Size?, search: Search) {
@@ -107,12 +88,7 @@ proof fn label_reads_back(labeled: Labeled, at: Size, here: Size?, search: Searc
   if stem_to_add(labeled, at, here) is some(stem) {
     label_reads_back(labeled, stem, here, search)
     front = label_of(labeled, stem, here)
-    prove label[front.size] == '(' and label.find_last('(') == front.size
-    prove label[..front.size] == front and label[front.size..] == labeled.printed(at)
     prove pieces_of(label) == pieces_of(front) + [labeled.printed(at)]
-    prove pieces_of(label)[..pieces_of(label).size - 1] == pieces_of(front)
-  } else {
-    prove pieces_of(label) == [label]
   }
 }
 
@@ -124,23 +100,14 @@ proof fn outer_is_enough(labeled: Labeled, at: Size) {
 
   part = labeled.outline.parts[at]
   search: Search = :within(part.series.scope)
-  prove is_called(labeled, kind_of(labeled, at), labeled.printed(at), at)
-  prove is_found(labeled, kind_of(labeled, at), labeled.printed(at), search, at)
   prove every other in 0..labeled.labels.size {
     if is_found(labeled, kind_of(labeled, at), labeled.printed(at), search, other) { other == at }
   } by {
     rival = labeled.outline.parts[other]
-    prove rival.kind == part.kind
     if rival.series.scope != part.series.scope {
       // Only a dotted or dashed label is at home outside its scope, and it has its separator.
       style.spelling_reads_back(labeled.scheme.counter_for(part.kind).style, labeled.numbers[at])
-      if rival.series.scope is some(scope) {
-        prove labeled.printed(other).get(labeled.labels[scope].size) is some('.' | '-')
-      }
     }
-
-    prove rival.series == part.series
-    prove labeled.labels[other] == labeled.labels[at]
   }
 }
 
@@ -157,7 +124,6 @@ proof fn printed_shape(labeled: Labeled, at: Size) {
     labeled.scheme.counter_for(labeled.outline.parts[at].kind).style,
     labeled.numbers[at],
   )
-  prove if form_of(labeled, at) == :bracketed { label[0] == '(' }
 }
 
 proof fn label_has_no_space(labeled: Labeled, at: Size) {
@@ -167,9 +133,7 @@ proof fn label_has_no_space(labeled: Labeled, at: Size) {
   claim not labeled.labels[at].bytes.has(' ')
 
   part = labeled.outline.parts[at]
-  style.spelling_reads_back(labeled.scheme.counter_for(part.kind).style, labeled.numbers[at])
   if part.series.scope is some(scope) { label_has_no_space(labeled, scope) }
-  prove not (stem_label(labeled.scheme, part, labeled.labels) else []).has(' ')
 }
 
 proof fn is_not_the_document(labeled: Labeled, at: Size, chain: [u8]) {
@@ -177,27 +141,15 @@ proof fn is_not_the_document(labeled: Labeled, at: Size, chain: [u8]) {
 
   claim not chain.ends_with(connective.bytes + labeled.scheme.document.bytes)
 
-  kind_is_safe(labeled, at)
   if chain.ends_with(connective.bytes + labeled.scheme.document.bytes) {
     wording.ending_has_last_kind(chain, labeled.scheme.document.bytes)
   }
-}
-
-proof fn kind_is_safe(labeled: Labeled, at: Size) {
-  require at < labeled.labels.size
-
-  claim wording.is_safe_kind(kind_of(labeled, at))
-  claim last_kind(connective.bytes + labeled.scheme.document.bytes) != kind_of(labeled, at)
-
-  prove labeled.scheme.counter_of(labeled.outline.parts[at].kind) is not none
 }
 
 proof fn only_item(found: [Size], at: Size) {
   require has_no_repeats(found)
 
   claim (found == [at]) == (found.has(at) and every other in found { other == at })
-
-  prove if found.size > 1 { found[0] != found[1] }
 }
 
 spec fn joined(phrases: [Text]) -> [u8]? {

@@ -12,8 +12,6 @@ pub proof fn rules_agree(outline: Outline, scheme: Scheme, rows: [Row], labels: 
   } by {
     rules_agree_at(outline, scheme, rows, labels, at)
   }
-
-  prove every at in 0..rows.size { is_placed(scheme, rows, outline.parts, outline.places, at) }
 }
 
 proof fn rules_agree_at(
@@ -29,14 +27,10 @@ proof fn rules_agree_at(
     == has_sound_label(scheme, rows, labels, outline.parts[at].row)
 
   part = outline.parts[at]
-  counter = scheme.counter_for(part.kind)
   prove every i, other in outline.parts {
     outline.label_in(labels, i) == label_at(rows, labels, other.row)
   }
 
-  prove is_same_place(outline.parts, part.series.scope, scope_of(scheme, rows, part.row))
-  prove outline.label_in(labels, counter.stem_in(part.series.scope))
-    == label_at(rows, labels, counter.stem_in(scope_of(scheme, rows, part.row)))
   prove every i, other in outline.parts {
     (other.series == part.series) == share_a_series(scheme, rows, other.row, part.row)
   } by {
@@ -47,8 +41,6 @@ proof fn rules_agree_at(
     if share_a_series(scheme, rows, r, part.row) {
       outline.find(rows[r].id) is some(i) and i < at and outline.parts[i].row == r
     }
-  } by {
-    prove is_placed(scheme, rows, outline.parts, outline.places, r)
   }
 }
 
@@ -57,15 +49,4 @@ pub proof fn series_agree(outline: Outline, scheme: Scheme, rows: [Row], i: Int,
 
   claim (outline.parts[i].series == outline.parts[j].series)
     == share_a_series(scheme, rows, outline.parts[i].row, outline.parts[j].row)
-
-  prove is_same_place(
-    outline.parts,
-    outline.parts[i].series.scope,
-    scope_of(scheme, rows, outline.parts[i].row),
-  )
-  prove is_same_place(
-    outline.parts,
-    outline.parts[j].series.scope,
-    scope_of(scheme, rows, outline.parts[j].row),
-  )
 }

@@ -9,12 +9,6 @@ pub proof fn spelling_reads_back(style: Style, number: Number) {
   claim every byte in style.spelling(number) { byte is '0'..='9' | 'a'..='z' | 'A'..='Z' }
 
   numeral_reads_back(style, number.whole)
-  numeral = numeral_of(style, number.whole)
-  suffix = number.suffix.map(digit => if 1 <= digit <= 25 { 'A' + digit - 1 } else { u8('Z') })
-  bytes = numeral + suffix
-  prove (bytes.find_where(byte => byte is 'A'..='Z') else bytes.size) == numeral.size
-  prove bytes.map(swap_case).map(swap_case) == bytes
-  prove suffix.map(suffix_digit) == number.suffix
 }
 
 proof fn numeral_reads_back(style: Style, whole: Whole) {
@@ -24,7 +18,6 @@ proof fn numeral_reads_back(style: Style, whole: Whole) {
   claim numeral_of(style, whole).all(byte => byte is '0'..='9' | 'a'..='z')
 
   roman_reads_back([], whole)
-  int_reads_back(whole, 0)
 }
 
 proof fn roman_reads_back(front: [u8], whole: Int) {
@@ -42,14 +35,6 @@ proof fn roman_reads_back(front: [u8], whole: Int) {
     prove roman_value(front + [letters[0]]) == roman_value(front) + roman_worth(letters[0])
     prove roman_value(front + letters) == roman_value(front) + worth
     roman_reads_back(front + letters, whole - worth)
-  }
-}
-
-proof fn letters_grow(numeral: [u8], end: Int) {
-  require 0 <= end <= numeral.size
-
-  claim if numeral.all(byte => byte is 'a'..='z') {
-    0 <= letters_value(numeral[..end]) <= letters_value(numeral)
   }
 }
 
