@@ -25,7 +25,7 @@ pub fn References.cite(self, target: Str, from: Str?) -> Text fails ReferenceErr
 
 // Returns the phrases that lead to a part from `here`, innermost first.
 fn References.phrases(self, target: Size, here: Size?) -> List<Text> {
-  proved require target < @bases.size and @has(:around(here))
+  require target < @bases.size and @has(:around(here))
 
   claim joined(result) == wording_of(@labeled, target, here)
 
@@ -69,9 +69,9 @@ fn References.phrases(self, target: Size, here: Size?) -> List<Text> {
 
 // Whether a part is the only one of its kind that its short label could mean.
 fn References.is_only(self, at: Size, label: Str, search: Search) -> Bool {
-  proved require at < @bases.size and label == @labeled.printed(at) and @has(search)
+  require at < @bases.size and @has(search)
 
-  claim result == is_clear(@labeled, at, search)
+  claim if label == @labeled.printed(at) { result == is_clear(@labeled, at, search) }
 
   found = @find(@part(at).kind, label, search)
   proof only_item(found, at)
@@ -80,9 +80,9 @@ fn References.is_only(self, at: Size, label: Str, search: Search) -> Bool {
 
 // (b) can join the label of its scope, unless another counter has a (b) there too.
 fn References.scope_to_join(self, at: Size, label: Str) -> Size? {
-  proved require at < @bases.size and label == @labeled.printed(at)
+  require at < @bases.size
 
-  claim result == joinable_scope(@labeled, at)
+  claim if label == @labeled.printed(at) { result == joinable_scope(@labeled, at) }
 
   if not @is_bracketed(at) { return none }
   scope = try @part(at).series.scope

@@ -36,7 +36,7 @@ data Demand { label: Text, source: Text }
 // Returns a pin for each of the outline's parts that's frozen.
 pub fn pin_all(scheme: Scheme, outline: Outline, frozen: Map<Text, Text>) -> List<Pin?>
     fails FrozenError {
-  proved require outline.follows(scheme)
+  require outline.follows(scheme)
 
   claim never panics
   claim terminates

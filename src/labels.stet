@@ -35,7 +35,7 @@ pub type Labeled {
 
 pub fn Labeled.new(take scheme: Scheme, take outline: Outline, frozen: Map<Text, Text>) -> Labeled
     fails FrozenError {
-  proved require outline.follows(scheme)
+  require outline.follows(scheme)
 
   claim never panics
   claim terminates
@@ -132,7 +132,7 @@ pub fn Labeled.by_id(self) -> Map<Text, Text> {
 // A bracketed label can do without its stem, as 4(2)(b) becomes (b). No reader would take 3 for
 // 2.3.
 pub fn Labeled.short_label(self, at: Size) -> Text {
-  proved require at < @labels.size
+  require at < @labels.size
 
   claim never panics
   claim result == @printed(at)

@@ -121,7 +121,7 @@ pub fn Outline.new(scheme: Scheme, rows: [Row]) -> Outline fails OutlineError {
 }
 
 fn Context.enter(edit self, scheme: Scheme, kind: Str, part: Size) {
-  proved require @scopes.size == scheme.counters.size
+  require @scopes.size == scheme.counters.size
 
   claim never panics
   claim @part == part and @scopes.size == old @scopes.size
@@ -146,11 +146,12 @@ pub fn Outline.find(self, id: Str) -> Size? {
   if @places.get(id) is some(:part(at)) { at } else { none }
 }
 
-pub spec fn Outline.follows(self, scheme: Scheme) -> Bool {
-  every part in @parts {
+// Whether each part's counter is the one that the scheme gives its kind.
+pub fn Outline.follows(self, scheme: Scheme) -> Bool {
+  @parts.all(part => {
     scheme.counter_of(part.kind) == part.series.counter
       and part.series.counter < scheme.counters.size
-  }
+  })
 }
 
 // This is `are_sound`, said of parts and not of rows.

@@ -169,7 +169,7 @@ fn References.standpoint(self, from: Str?) -> Size? fails ReferenceError {
 
 // Returns every part that one phrase could mean.
 fn References.read(self, phrase: Str, search: Search) -> List<Size> {
-  proved require @has(search)
+  require @has(search)
 
   claim has_no_repeats(result)
   claim every at: Size {
@@ -189,7 +189,7 @@ fn References.read(self, phrase: Str, search: Search) -> List<Size> {
 
 // Returns the parts that a label such as 4(2)(b) leads to, if its 4 is of this kind.
 fn References.follow(self, kind: Str, label: Str, search: Search) -> List<Size> {
-  proved require @has(search)
+  require @has(search)
 
   claim has_no_repeats(result)
   claim every at: Size {
@@ -211,9 +211,7 @@ fn References.follow(self, kind: Str, label: Str, search: Search) -> List<Size> 
 }
 
 fn References.named_in_any(self, homes: [Size], label: Str) -> List<Size> {
-  proved require has_no_repeats(homes)
-
-  claim has_no_repeats(result)
+  claim if has_no_repeats(homes) { has_no_repeats(result) }
   claim every at: Size {
     result.has(at)
       == (home_of(@labeled, at) is some(home)
@@ -254,7 +252,7 @@ fn References.enclosing(self, kind: Str, here: Size?) -> Size? {
 
 // Returns the parts of a kind that have a short label.
 fn References.find(self, kind: Str, label: Str, search: Search) -> List<Size> {
-  proved require @has(search)
+  require @has(search)
 
   claim has_no_repeats(result)
   claim every at: Size {
@@ -278,7 +276,7 @@ fn References.find(self, kind: Str, label: Str, search: Search) -> List<Size> {
 }
 
 fn References.nearest_home(self, counter: Size, here: Size?) -> Size? {
-  proved require @has(:around(here))
+  require @has(:around(here))
 
   claim result == nearest_home_of(@labeled, counter, here)
 
@@ -303,7 +301,8 @@ fn References.named(self, home: Size?, label: Str) -> [Size] {
   @by_name.get((home, label)) else []
 }
 
-spec fn References.has(self, search: Search) -> Bool {
+// Whether a search starts from one of this document's parts, or from the document.
+fn References.has(self, search: Search) -> Bool {
   match search {
     :around(place) | :within(place) => (place else -1) < @bases.size
   }
