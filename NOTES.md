@@ -13,6 +13,8 @@
 4. Frozen labels that are out of order are refused.
 5. There's always room for a new node, however close its frozen neighbors are.
 6. Every shortened reference resolves to its target from where it stands.
+7. Frozen labels that keep the other rules are accepted, however long they are.
+8. No two nodes share an id, whether or not they're numbered.
 
 ## Other rules
 - A node whose kind the scheme doesn't list is refused, and so is a kind that's listed twice.
@@ -22,5 +24,7 @@
 - A `:plain` label doesn't name its scope, so freezing it doesn't freeze that scope, and its node may move to another.
 - Frozen labels keep labels, and not wordings. A reference is worded afresh for each edition.
 - References are in English, and `resolve` wants their exact case and spacing. A label such as 4(2)(b) goes with the kind of its first part, so it's "clause 4(2)(b)" and not "paragraph 4(2)(b)".
+- A reference is refused if any of its phrases has two meanings, even if an inner phrase fits only one of them.
+- "this" names only a numbered node, and can't be followed by "of".
 - "section 2.3 of chapter 2" means the chapter's own section, even if a deeper one has that label too.
 - A numbered kind can't contain the word "of" or "this", and the document's name can't read as a reference, such as "Schedule 1".

@@ -75,17 +75,26 @@ Freezing 4(2) also freezes 4. Numbering fails if frozen labels are out of order,
 
 A reference is read in the nearest scope that has nodes of its counter, and never further out. Dotted and dashed labels aren't shortened.
 
-## What's proved, checked and tested
-**Proved,** for every call that returns:
-- No two nodes in one series and scope share a label, and their numbers increase in reading order. Two different numbers are never written alike.
-- If numbering succeeds, every frozen label is its node's label. So frozen labels that are out of order are never accepted.
-- The step that gives out numbers refuses only if two frozen numbers in one series and scope are equal or decrease. It never panics, so it never runs out of room.
+## What's proved and what's tested
+The claims are on the public calls, in numbering.stet. The rules that they name are in src/rows.stet for scopes and labels, src/spelling.stet for numerals, src/reading.stet for what a reference means, and src/phrasing.stet for how one is worded.
 
-**Checked on every call:** `cite` resolves its own wording from the same place, and panics sooner than return one that leads elsewhere.
+**Proved,** for every scheme, list of rows and set of frozen labels:
+- Rows are refused with an `OutlineError` exactly when an id is repeated or a kind is unknown. Otherwise each node's series and scope are the ones described above.
+- `labels` and `label` agree, and have a label for each numbered node and no other. `labels` is in reading order. Each label is a number in its counter's style and form, after the label of its scope unless it's plain.
+- In one series and scope, labels increase in reading order, and no two nodes share a label or a short label. A short label is the whole label, except that a bracketed one leaves out its scope's.
+- If numbering succeeds, every frozen label is its node's label. So frozen labels that are out of order are never accepted.
+- Frozen labels are accepted whenever they keep those rules, together with the labels that they're built on. So there's always room. After any insertions that leave the old nodes their kinds, scopes and order, all or some of an edition's labels can be frozen (proved.stet).
+- `cite` words a reference to any numbered node from any node, or from outside, and `resolve` takes it back to its target from there. The wording ends at the first phrase whose label is clear to its reader, and skips the scopes that a dotted or dashed label names unless they're needed.
+- `resolve` returns what a reader who looks at every node would find. It fails if any phrase, inner or outer, has no meaning or several.
+- `of_rows`, `labels`, `short_label`, `cite` and `resolve` never panic, unless memory runs out.
+- `Numbering` on a tree gives just what `of_rows` gives for that tree's nodes in reading order, each at its depth. That's proved for a plain tree of records, and not for your own type's `id`, `kind` and `children`.
 
 **Only tested,** with examples and against a plain model on random schemes and editions:
-- Walking the tree, and finding each node's series and scope.
-- That new nodes get the labels shown above, and that a label which the package gave out is accepted as frozen.
-- That `cite` always finds a wording, and that a reader who follows the rule above takes it to mean the target alone. How short it is is only tested with examples.
+- Which number a new node gets: that a first edition counts 1, 2, 3, and that later ones get the labels shown above.
+- That no phrase of a reference can be left out without changing or blurring the one before it. A reference isn't always the shortest one that would do.
+
+**Only tested with examples:**
+- That `Scheme` accepts a good scheme. It's proved that one which it accepts has the counters that it was given.
+- Which case a failure is, apart from those of `resolve`, and the ids and the sentence that it has.
 
 test/large.stet runs wide, crowded and deep documents of 100,000 nodes or more, in about a second altogether. Numbering takes time in proportion to the nodes and their labels. A reference takes up to its target's depth times the depth at which it stands.
