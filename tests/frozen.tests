@@ -45,6 +45,11 @@ test "frozen labels that are out of order are refused" {
   expect amended(nested, "new=2 d=1(1)(a)") fails :out_of_order("new", "d")
 }
 
+test "labels that are out of order are named in reading order, even if one node is in the other" {
+  outline = "clause outer\n clause inner\n subclause last"
+  expect amended(outline, "inner=1 last=2(1)") fails :out_of_order("inner", "last")
+}
+
 test "order is by number and within a scope, and not by spelling" {
   expect amended("clause a\nclause b\nPart c\nPart d", "a=9 b=10 c=V d=IX") == "9 10 V IX"
   expect amended("clause a\nSchedule s\n clause b\nclause c", "a=4 b=4 c=5") == "4 1 4 5"
