@@ -1,7 +1,7 @@
 // Compares the package with a slow reading of the rules, on random schemes and documents. The model
 // calls none of the package's code, and works on the text of labels.
 
-import numbering { Counter, Form, Numbering, Row, Scheme, Style }
+import numbering { Counter, Form, FrozenError, Numbering, Row, Scheme, Style }
 import random { Rng }
 
 const kinds: List<Text> = ["part", "rule", "sub rule", "item", "note"]
@@ -209,6 +209,39 @@ test "swapping two frozen labels of a series is always refused" (seed: u64) {
       swapped: Map<Text, Text> = Map.of_pairs([(first, labels[second]), (second, labels[first])])
       expect model.numbered(swapped) fails :out_of_order(_, _)
     }
+  }
+}
+
+// Labels that each fit their own node, but come from two editions that needn't agree.
+fn Model.mixed_labels(self, edit rng: Rng) -> Map<Text, Text> {
+  var frozen = Map<Text, Text>()
+  editions = [@first_labels(), @hand_made_labels(edit rng)]
+  for at, row in @rows {
+    if rng.below(3) == 0 and editions[rng.below(2)][at] is some(label) { frozen[row.id] = label }
+  }
+
+  frozen
+}
+
+// The ids that a refusal blames.
+fn Model.blamed(self, frozen: Map<Text, Text>) -> List<Text> {
+  _ = @numbered(frozen) catch FrozenError(e) {
+    return if e is :out_of_order(earlier, later) { [earlier, later] } else { [] }
+  }
+
+  []
+}
+
+test "a refusal names frozen labels that can't be kept together, in reading order" (seed: u64) {
+  var rng = random.new(seed)
+  model = Model.deep(edit rng, 19)
+  for _ in 0..20 {
+    frozen = model.mixed_labels(edit rng)
+    blamed = model.blamed(frozen)
+    expect blamed == model.rows.map(row => row.id).filter(id => frozen.has(id) and blamed.has(id))
+
+    // They're refused for the same reason with every other label thawed.
+    expect model.blamed(Map.of(blamed, id => (id, frozen[id]))) == blamed
   }
 }
 
