@@ -6,9 +6,9 @@ import ./outline { Outline }
 import ./rows { includes }
 import ./scheme { Scheme }
 
-// What a frozen part keeps. The source is the id whose frozen label asks for it, which may be a
-// node inside the part, since freezing 4(2) also freezes 4.
-pub data Pin { number: Number, label: Text, source: Text }
+// What a frozen part keeps. The source is the part whose frozen label asks for it, which may be
+// one inside it, since freezing 4(2) also freezes 4.
+pub data Pin { number: Number, label: Text, source: Size }
 
 // Each case has the ids of nodes that were given frozen labels.
 pub type FrozenError =
@@ -25,13 +25,13 @@ FrozenError is Shown {
       :moved(id, scope) =>
         "the frozen label of \"{id}\" doesn't fit the label of \"{scope}\" around it"
       :out_of_order(earlier, later) =>
-        "\"{earlier}\" comes before \"{later}\", but its frozen label isn't lower"
+        "the frozen labels of \"{earlier}\" and \"{later}\" would put numbers out of order"
     }
   }
 }
 
-// A label that a part has to have, and the id whose frozen label asks for it.
-data Demand { label: Text, source: Text }
+// A label that a part has to have, and the part whose frozen label asks for it.
+data Demand { label: Text, source: Size }
 
 // Returns a pin for each of the outline's parts that's frozen.
 pub fn pin_all(scheme: Scheme, outline: Outline, frozen: Map<Text, Text>) -> List<Pin?>
@@ -41,6 +41,10 @@ pub fn pin_all(scheme: Scheme, outline: Outline, frozen: Map<Text, Text>) -> Lis
   claim never panics
   claim terminates
   claim if succeeds { result.size == outline.parts.size }
+  claim if succeeds {
+    every pin in result { (pin?.source else -1) < outline.parts.size }
+  }
+
   claim if succeeds {
     every id, label in frozen {
       outline.find(id) is some(at) and result[at] is some(pin) and pin.label == label
@@ -72,7 +76,7 @@ pub fn pin_all(scheme: Scheme, outline: Outline, frozen: Map<Text, Text>) -> Lis
     if outline.find(id) is none { fail :missing(id) }
   }
 
-  var demands = outline.parts.map(part => own_demand(frozen, part.id))
+  var demands = List.filled_by(outline.parts.size, at => own_demand(outline, frozen, at))
 
   // Going backward reaches each part after all those that make demands of it.
   var pins = List<Pin?>.filled(outline.parts.size, none)
@@ -83,8 +87,12 @@ pub fn pin_all(scheme: Scheme, outline: Outline, frozen: Map<Text, Text>) -> Lis
     }
 
     invariant every demand in demands {
-      if demand is some(made) { frozen.has(made.source) }
+      if demand is some(made) {
+        made.source < outline.parts.size and frozen.has(outline.parts[made.source].id)
+      }
     }
+
+    invariant every pin in pins { (pin?.source else -1) < outline.parts.size }
 
     invariant every i in 0..at { pins[i] is none }
     invariant every i in at..pins.size {
@@ -119,22 +127,26 @@ pub fn pin_all(scheme: Scheme, outline: Outline, frozen: Map<Text, Text>) -> Lis
       if outline.allows(scheme, sound) { outline.allows_at(scheme, sound, at) }
     }
 
+    id = outline.parts[demand.source].id
     stem_at = part.stem(scheme)
     (stem, number) = part.counter(scheme).split(demand.label, stem_at is not none)
-      else fail :unreadable(demand.source, frozen[demand.source])
+      else fail :unreadable(id, frozen[id])
 
     pins[at] = Pin { number, label: demand.label, source: demand.source }
     if stem_at is some(scope) and stem is some(label) {
-      if demands[scope] is none { demands[scope] = Demand { label, source: demand.source } }
-      if demands[scope]?.label != label { fail :moved(demand.source, outline.parts[scope].id) }
+      if demands[scope] is some(other) {
+        if other.label != label { fail :moved(id, outline.parts[scope].id) }
+      } else {
+        demands[scope] = Demand { label, source: demand.source }
+      }
     }
   }
 
   pins
 }
 
-fn own_demand(frozen: Map<Text, Text>, id: Str) -> Demand? {
-  Demand { label: try frozen.get(id), source: id }
+fn own_demand(outline: Outline, frozen: Map<Text, Text>, at: Size) -> Demand? {
+  Demand { label: try frozen.get(outline.parts[at].id), source: at }
 }
 
 // Whether each pin has its part's label in `labels`, and the number that it spells.

@@ -71,7 +71,10 @@ pub fn Labeled.new(take scheme: Scheme, take outline: Outline, frozen: Map<Text,
       }
     }
 
-    fail :out_of_order(source(pins, clash.earlier), source(pins, clash.later))
+    // If the later part is inside the earlier one, their sources may be the other way around.
+    a = source(pins, clash.earlier)
+    b = source(pins, clash.later)
+    fail :out_of_order(outline.parts[min(a, b)].id, outline.parts[max(a, b)].id)
   }
 
   var labels = List<Text>()
@@ -105,7 +108,7 @@ pub fn Labeled.new(take scheme: Scheme, take outline: Outline, frozen: Map<Text,
   Labeled { scheme, outline, numbers, labels }
 }
 
-fn source(pins: [Pin?], at: Size) -> Text {
+fn source(pins: [Pin?], at: Size) -> Size {
   pins[at]?.source else panic("only frozen parts can be out of order")
 }
 

@@ -19,7 +19,7 @@ test "a document's failures name the nodes at fault" {
   expect "{FrozenError.moved("a", "b")}"
     == `the frozen label of "a" doesn't fit the label of "b" around it`
   expect "{FrozenError.out_of_order("a", "b")}"
-    == `"a" comes before "b", but its frozen label isn't lower`
+    == `the frozen labels of "a" and "b" would put numbers out of order`
 }
 
 test "a reference's failures quote it" {
