@@ -62,6 +62,12 @@ test "a frozen node can't move to where its label would be wrong" {
   expect amended(nested, "a=4(1)") fails :unreadable("a", "4(1)")
 }
 
+test "when labels disagree about a scope that isn't frozen itself, both are named" {
+  outline = "clause merged\n subclause a\n subclause b\n subclause stray"
+  refusal = amended(outline, "a=1(1) b=1(2) stray=7(3)") catch e { "{e}" }
+  expect refusal.contains(`"b"`) and refusal.contains(`"stray"`)
+}
+
 test "a frozen label has to be in its counter's style" {
   label = each("", "0", "04", "iv", "4a", "4Z", "4.", "é4", "9223372036854775808")
   expect amended(four_clauses, "a={label}") fails :unreadable("a", _)
