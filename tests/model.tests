@@ -212,12 +212,13 @@ test "swapping two frozen labels of a series is always refused" (seed: u64) {
   }
 }
 
-// Labels that each fit their own node, but come from two editions that needn't agree.
+// Labels from two editions that needn't agree. A few are given to the wrong node.
 fn Model.mixed_labels(self, edit rng: Rng) -> Map<Text, Text> {
   var frozen = Map<Text, Text>()
   editions = [@first_labels(), @hand_made_labels(edit rng)]
   for at, row in @rows {
-    if rng.below(3) == 0 and editions[rng.below(2)][at] is some(label) { frozen[row.id] = label }
+    owner = if rng.below(20) == 0 { rng.below(@rows.size) } else { at }
+    if rng.below(3) == 0 and editions[rng.below(2)][owner] is some(label) { frozen[row.id] = label }
   }
 
   frozen
@@ -226,7 +227,11 @@ fn Model.mixed_labels(self, edit rng: Rng) -> Map<Text, Text> {
 // The ids that a refusal blames.
 fn Model.blamed(self, frozen: Map<Text, Text>) -> List<Text> {
   _ = @numbered(frozen) catch FrozenError(e) {
-    return if e is :out_of_order(earlier, later) { [earlier, later] } else { [] }
+    return match e {
+      :missing(id) | :unreadable(id, _) => [id]
+      :moved(id, scope) => [scope, id]
+      :out_of_order(earlier, later) => [earlier, later]
+    }
   }
 
   []
@@ -240,7 +245,7 @@ test "a refusal names frozen labels that can't be kept together, in reading orde
     blamed = model.blamed(frozen)
     expect blamed == model.rows.map(row => row.id).filter(id => frozen.has(id) and blamed.has(id))
 
-    // They're refused for the same reason with every other label thawed.
+    // They're refused in the same way with every other label thawed.
     expect model.blamed(Map.of(blamed, id => (id, frozen[id]))) == blamed
   }
 }
