@@ -60,7 +60,7 @@ Failures are a `SchemeError`, an `OutlineError`, a `FrozenError` or a `Reference
 | the start and 1 | 0A, 0B |
 | (a) and (b), or IV and V | (aA), or IVa, since a suffix is in the other case than its numeral |
 
-Freezing 4(2) also freezes 4. Numbering fails if frozen labels are out of order, if one doesn't fit where its node now stands, or if its node is gone. To retire a number, leave a node such as "[Deleted]" in its place.
+Freezing 4(2) also freezes 4. Numbering fails if frozen labels are out of order, if one doesn't fit where its node now stands, or if its node is gone. The failure names the one or two nodes whose frozen labels cause it. To retire a number, leave a node such as "[Deleted]" in its place.
 
 ## References
 | To | From | Wording |

@@ -10,11 +10,13 @@ import ./scheme { Scheme }
 // one inside it, since freezing 4(2) also freezes 4.
 pub data Pin { number: Number, label: Text, source: Size }
 
-// Each case has the ids of nodes that were given frozen labels.
+// Each case names the nodes whose frozen labels cause it. The scope that two labels disagree about
+// has no frozen label of its own.
 pub type FrozenError =
   | missing(Text)
   | unreadable(id: Text, label: Text)
   | moved(id: Text, scope: Text)
+  | disagree(earlier: Text, later: Text, scope: Text)
   | out_of_order(earlier: Text, later: Text)
 
 FrozenError is Shown {
@@ -24,6 +26,8 @@ FrozenError is Shown {
       :unreadable(id, label) => "\"{id}\" can't have the frozen label {label} where it stands"
       :moved(id, scope) =>
         "the frozen label of \"{id}\" doesn't fit the label of \"{scope}\" around it"
+      :disagree(earlier, later, scope) =>
+        "the frozen labels of \"{earlier}\" and \"{later}\" disagree about that of \"{scope}\""
       :out_of_order(earlier, later) =>
         "the frozen labels of \"{earlier}\" and \"{later}\" would put numbers out of order"
     }
@@ -135,7 +139,7 @@ pub fn pin_all(scheme: Scheme, outline: Outline, frozen: Map<Text, Text>) -> Lis
     pins[at] = Pin { number, label: demand.label, source: demand.source }
     if stem_at is some(scope) and stem is some(label) {
       if demands[scope] is some(other) {
-        if other.label != label { fail :moved(id, outline.parts[scope].id) }
+        if other.label != label { fail conflict(outline, scope, demand.source, other.source) }
       } else {
         demands[scope] = Demand { label, source: demand.source }
       }
@@ -147,6 +151,14 @@ pub fn pin_all(scheme: Scheme, outline: Outline, frozen: Map<Text, Text>) -> Lis
 
 fn own_demand(outline: Outline, frozen: Map<Text, Text>, at: Size) -> Demand? {
   Demand { label: try frozen.get(outline.parts[at].id), source: at }
+}
+
+// The failure when two sources want different labels for a scope. The other may be the scope
+// itself.
+fn conflict(outline: Outline, scope: Size, source: Size, other: Size) -> FrozenError {
+  parts = outline.parts
+  if other == scope { return :moved(parts[source].id, parts[scope].id) }
+  :disagree(parts[min(source, other)].id, parts[max(source, other)].id, parts[scope].id)
 }
 
 // Whether each pin has its part's label in `labels`, and the number that it spells.

@@ -18,6 +18,8 @@ test "a document's failures name the nodes at fault" {
     == `"a" can't have the frozen label 04 where it stands`
   expect "{FrozenError.moved("a", "b")}"
     == `the frozen label of "a" doesn't fit the label of "b" around it`
+  expect "{FrozenError.disagree("a", "b", "c")}"
+    == `the frozen labels of "a" and "b" disagree about that of "c"`
   expect "{FrozenError.out_of_order("a", "b")}"
     == `the frozen labels of "a" and "b" would put numbers out of order`
 }

@@ -57,15 +57,14 @@ test "order is by number and within a scope, and not by spelling" {
 
 test "a frozen node can't move to where its label would be wrong" {
   expect amended(nested, "a=5 c=4(1)(a)") fails :moved("c", "a")
-  expect amended(nested, "c=4(1)(a) d=4(2)(b)") fails :moved("c", "b")
+  expect amended(nested, "c=4(1)(a) d=4(2)(b)") fails :disagree("c", "d", "b")
   expect amended(nested, "c=4(a)") fails :unreadable("c", "4(a)")
   expect amended(nested, "a=4(1)") fails :unreadable("a", "4(1)")
 }
 
 test "when labels disagree about a scope that isn't frozen itself, both are named" {
   outline = "clause merged\n subclause a\n subclause b\n subclause stray"
-  refusal = amended(outline, "a=1(1) b=1(2) stray=7(3)") catch e { "{e}" }
-  expect refusal.contains(`"b"`) and refusal.contains(`"stray"`)
+  expect amended(outline, "a=1(1) b=1(2) stray=7(3)") fails :disagree("b", "stray", "merged")
 }
 
 test "a frozen label has to be in its counter's style" {

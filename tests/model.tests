@@ -230,7 +230,7 @@ fn Model.blamed(self, frozen: Map<Text, Text>) -> List<Text> {
     return match e {
       :missing(id) | :unreadable(id, _) => [id]
       :moved(id, scope) => [scope, id]
-      :out_of_order(earlier, later) => [earlier, later]
+      :disagree(earlier, later, _) | :out_of_order(earlier, later) => [earlier, later]
     }
   }
 
