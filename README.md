@@ -82,6 +82,7 @@ The claims are on the public calls, in numbering.stet. The rules that they name 
 - Rows are refused with an `OutlineError` exactly when an id is repeated or a kind is unknown. Otherwise each node's series and scope are the ones described above.
 - `labels` and `label` agree, and have a label for each numbered node and no other. `labels` is in reading order. Each label is a number in its counter's style and form, after the label of its scope unless it's plain.
 - In one series and scope, labels increase in reading order, and no two nodes share a label or a short label. A short label is the whole label, except that a bracketed one leaves out its scope's.
+- With nothing frozen, each series and scope counts 1, 2, 3, with no gaps and no suffixes.
 - If numbering succeeds, every frozen label is its node's label. So frozen labels that are out of order are never accepted.
 - Frozen labels are accepted whenever they keep those rules, together with the labels that they're built on. So there's always room. After any insertions that leave the old nodes their kinds, scopes and order, all or some of an edition's labels can be frozen (proved.stet).
 - `cite` words a reference to any numbered node from any node, or from outside, and `resolve` takes it back to its target from there. The wording ends at the first phrase whose label is clear to its reader, and skips the scopes that a dotted or dashed label names unless they're needed.
@@ -90,7 +91,7 @@ The claims are on the public calls, in numbering.stet. The rules that they name 
 - `Numbering` on a tree gives just what `of_rows` gives for that tree's nodes in reading order, each at its depth. That's proved for a plain tree of records, and not for your own type's `id`, `kind` and `children`.
 
 **Only tested,** with examples and against a plain model on random schemes and editions:
-- Which number a new node gets: that a first edition counts 1, 2, 3, and that later ones get the labels shown above.
+- Which number a new node gets among frozen ones.
 - That no phrase of a reference can be left out without changing or blurring the one before it. A reference isn't always the shortest one that would do.
 
 **Only tested with examples:**

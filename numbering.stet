@@ -4,11 +4,11 @@ pub module
 
 import ./src/counter
 import ./src/frozen as freezing
-import ./src/labels { Labeled }
+import ./src/labels { Labeled, counting_gives_labels }
 import ./src/outline { Outline, rules_agree, series_agree }
 import ./src/references { References, is_place, meaning_of, part_at, wording_of }
 import ./src/rows as rules {
-  are_sound, includes, is_document, is_numbered, share_a_series, unprinted_scope,
+  are_sound, includes, is_counted, is_document, is_numbered, share_a_series, unprinted_scope,
 }
 import ./src/scheme as schemes
 import ./src/style
@@ -75,6 +75,11 @@ pub fn Numbering.of_rows(scheme: Scheme, rows: [Row], frozen: Map<Text, Text> = 
 
   claim if succeeds { are_sound(scheme, rows, result.labels()) }
 
+  // With nothing frozen, each series counts 1, 2, 3.
+  claim if succeeds and frozen.is_empty() {
+    every at in 0..rows.size { is_counted(scheme, rows, result.labels(), at) }
+  }
+
   // Frozen labels are accepted if they're sound, or would be with the labels that they're built on.
   claim every labels: Map<Text, Text> {
     if is_document(scheme, rows) and are_sound(scheme, rows, labels) and includes(labels, frozen) {
@@ -124,7 +129,14 @@ pub fn Numbering.of_rows(scheme: Scheme, rows: [Row], frozen: Map<Text, Text> = 
     series_agree(outline, scheme, rows, i, j)
   }
 
-  Numbering { references: References(Labeled(scheme, outline, frozen)) }
+  labeled = Labeled(scheme, outline, frozen)
+  prove every at in 0..rows.size {
+    if frozen.is_empty() { is_counted(scheme, rows, labeled.by_id(), at) }
+  } by {
+    counting_gives_labels(labeled, rows, labeled.by_id(), at)
+  }
+
+  Numbering { references: References(labeled) }
 }
 
 // Returns a node's label, such as "4(2)(b)", or none if no numbered node has that id.

@@ -46,7 +46,9 @@ pub fn pin_all(scheme: Scheme, outline: Outline, frozen: Map<Text, Text>) -> Lis
   claim terminates
   claim if succeeds { result.size == outline.parts.size }
   claim if succeeds {
-    every pin in result { (pin?.source else -1) < outline.parts.size }
+    every pin in result {
+      if pin is some(made) { is_source(outline, frozen, made.source) }
+    }
   }
 
   claim if succeeds {
@@ -91,12 +93,12 @@ pub fn pin_all(scheme: Scheme, outline: Outline, frozen: Map<Text, Text>) -> Lis
     }
 
     invariant every demand in demands {
-      if demand is some(made) {
-        made.source < outline.parts.size and frozen.has(outline.parts[made.source].id)
-      }
+      if demand is some(made) { is_source(outline, frozen, made.source) }
     }
 
-    invariant every pin in pins { (pin?.source else -1) < outline.parts.size }
+    invariant every pin in pins {
+      if pin is some(made) { is_source(outline, frozen, made.source) }
+    }
 
     invariant every i in 0..at { pins[i] is none }
     invariant every i in at..pins.size {
@@ -159,6 +161,10 @@ fn conflict(outline: Outline, scope: Size, source: Size, other: Size) -> FrozenE
   parts = outline.parts
   if other == scope { return :moved(parts[source].id, parts[scope].id) }
   :disagree(parts[min(source, other)].id, parts[max(source, other)].id, parts[scope].id)
+}
+
+spec fn is_source(outline: Outline, frozen: Map<Text, Text>, at: Size) -> Bool {
+  at < outline.parts.size and frozen.has(outline.parts[at].id)
 }
 
 // Whether each pin has its part's label in `labels`, and the number that it spells.

@@ -3,8 +3,8 @@
 import ./counter { labels_differ }
 import ./frozen { FrozenError, Pin, pin_all, sound_pins_increase }
 import ./number { Number }
-import ./outline { Outline, Part }
-import ./rows { includes }
+import ./outline { Outline, Part, counting_gives_ordinals }
+import ./rows { Row, includes, is_counted, label_at, scope_of }
 import ./scheme { Scheme }
 import ./series { Slot, assign }
 
@@ -49,6 +49,10 @@ pub fn Labeled.new(take scheme: Scheme, take outline: Outline, frozen: Map<Text,
 
   claim every sound: Map<Text, Text> {
     if (old outline).allows(old scheme, sound) and includes(sound, frozen) { succeeds }
+  }
+
+  claim if succeeds and frozen.is_empty() {
+    every at in 0..result.numbers.size { result.outline.counts_on(result.numbers, at) }
   }
 
   pins = pin_all(scheme, outline, frozen)
@@ -175,5 +179,27 @@ proof fn own_labels_are_allowed(labeled: Labeled, by_id: Map<Text, Text>) {
 
   claim every at in 0..labeled.outline.parts.size {
     labeled.outline.allows_at(labeled.scheme, by_id, at)
+  }
+}
+
+pub proof fn counting_gives_labels(
+  labeled: Labeled,
+  rows: [Row],
+  by_id: Map<Text, Text>,
+  row: Int,
+) {
+  require labeled.outline.describes(labeled.scheme, rows), 0 <= row < rows.size
+  require every id: Text { by_id.get(id) == labeled.label(id) }
+  require every at in 0..labeled.numbers.size { labeled.outline.counts_on(labeled.numbers, at) }
+
+  claim is_counted(labeled.scheme, rows, by_id, row)
+
+  if labeled.outline.find(rows[row].id) is some(at) {
+    part = labeled.outline.parts[at]
+    counter = labeled.scheme.counter_for(rows[row].kind)
+    prove part.row == row and labeled.outline.counts_on(labeled.numbers, at)
+    prove label_at(rows, by_id, counter.stem_in(scope_of(labeled.scheme, rows, row)))
+      == stem_label(labeled.scheme, part, labeled.labels)
+    counting_gives_ordinals(labeled.outline, labeled.scheme, rows, labeled.numbers, at)
   }
 }

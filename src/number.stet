@@ -26,6 +26,9 @@ pub fn between(previous: Number?, ceiling: Number?) -> Number {
 
   claim if previous is some(low) { low < result }
   claim if ceiling is some(high) { result < high }
+  claim if ceiling is none and (previous?.whole else 0) < Int.max_value() {
+    result.whole == (previous?.whole else 0) + 1 and result.suffix.is_empty()
+  }
 
   whole = previous?.whole else 0
   if whole < Int.max_value() {

@@ -1,12 +1,13 @@
 // A document's tree, reduced to what numbering needs: its numbered nodes and their scopes.
 
 import ./counter { Counter }
+import ./number { Number }
 import ./rows {
   Row, are_sound, has_sound_label, is_document, label_at, nearest_numbered, nearest_restart,
-  parent_of, scope_of, share_a_series,
+  ordinal, parent_of, scope_of, share_a_series,
 }
 import ./scheme { Scheme }
-import ./series { Series }
+import ./series { Series, counts_on }
 
 part proofs/outline
 
@@ -174,6 +175,10 @@ pub spec fn Outline.allows_at(self, scheme: Scheme, labels: Map<Text, Text>, at:
 
 pub spec fn Outline.label_in(self, labels: Map<Text, Text>, place: Int?) -> [u8]? {
   (try labels.get((try @parts.get(try place)).id)).bytes
+}
+
+pub spec fn Outline.counts_on(self, numbers: [Number], at: Int) -> Bool {
+  counts_on(@parts.map(part => part.series), numbers, at)
 }
 
 // Each numbered row has its part, each other row knows the part around it, and there's nothing

@@ -4,6 +4,7 @@
 // position of a row, or none for the document.
 
 import ./counter { Counter }
+import ./number { Number }
 import ./scheme { Scheme }
 
 // One node of a document, in a list that's in reading order. Its parent is the nearest earlier row
@@ -39,6 +40,27 @@ pub spec fn has_sound_label(scheme: Scheme, rows: [Row], labels: Map<Text, Text>
         earlier != label and counter.is_lower(stem, earlier, label)
       }
     }
+}
+
+// Whether a row's label, if it has one, spells its ordinal with no suffix.
+pub spec fn is_counted(scheme: Scheme, rows: [Row], labels: Map<Text, Text>, at: Int) -> Bool {
+  label = label_at(rows, labels, at) else return true
+  counter = scheme.counter_for(rows[at].kind)
+  stem = label_at(rows, labels, counter.stem_in(scope_of(scheme, rows, at)))
+  any number: Number {
+    number.whole == ordinal(scheme, rows, at)
+      and number.suffix.size == 0
+      and label == counter.spelling(stem, number)
+  }
+}
+
+// The first row in a series and scope is 1, the next is 2, and so on.
+pub spec fn ordinal(scheme: Scheme, rows: [Row], at: Int) -> Int {
+  decreases at
+
+  if at <= 0 { return 1 }
+  last = range_list(0, at).find_last_where(i => share_a_series(scheme, rows, i, at)) else return 1
+  ordinal(scheme, rows, last) + 1
 }
 
 pub spec fn label_at(rows: [Row], labels: Map<Text, Text>, place: Int?) -> [u8]? {

@@ -20,6 +20,14 @@ pub spec fn clashes(slots: [Slot], earlier: Int, later: Int) -> Bool {
     and not first < second
 }
 
+// Whether a node has the whole number after that of the last one in its series, or else 1.
+pub spec fn counts_on(series: [Series], numbers: [Number], at: Int) -> Bool {
+  number = numbers.get(at) else return false
+  own = series.get(at) else return false
+  last = series[..at].find_last_where(earlier => earlier == own)
+  number.suffix.size == 0 and number.whole == (numbers.get(last else -1)?.whole else 0) + 1
+}
+
 // Returns a number for each slot. The slots are in reading order, with their series interleaved.
 pub fn assign(slots: [Slot]) -> List<Number> fails Clash {
   claim never panics
@@ -37,6 +45,12 @@ pub fn assign(slots: [Slot]) -> List<Number> fails Clash {
         if slots[i].series == slots[j].series { result[i] < result[j] }
       }
     }
+  }
+
+  spec each_series = slots.map(slot => slot.series)
+  spec is_fresh = every slot in slots { slot.frozen is none }
+  claim if succeeds and is_fresh {
+    every i in 0..slots.size { counts_on(each_series, result, i) }
   }
 
   ceilings = next_frozen(slots)
@@ -63,6 +77,13 @@ pub fn assign(slots: [Slot]) -> List<Number> fails Clash {
     invariant every j in 0..at {
       every i in 0..j {
         if slots[i].series == slots[j].series { numbers[i] < numbers[j] }
+      }
+    }
+
+    invariant every i in 0..at { latest.get(slots[i].series) is some(last) and i <= last }
+    invariant if is_fresh {
+      every i in 0..at {
+        counts_on(each_series, numbers, i) and numbers[i].whole <= i + 1
       }
     }
 

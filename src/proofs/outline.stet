@@ -50,3 +50,51 @@ pub proof fn series_agree(outline: Outline, scheme: Scheme, rows: [Row], i: Int,
   claim (outline.parts[i].series == outline.parts[j].series)
     == share_a_series(scheme, rows, outline.parts[i].row, outline.parts[j].row)
 }
+
+pub proof fn counting_gives_ordinals(
+  outline: Outline,
+  scheme: Scheme,
+  rows: [Row],
+  numbers: [Number],
+  at: Size,
+) {
+  require outline.describes(scheme, rows), at < outline.parts.size
+  require numbers.size == outline.parts.size
+  require every i in 0..numbers.size { outline.counts_on(numbers, i) }
+  decreases at
+
+  claim numbers[at].whole == ordinal(scheme, rows, outline.parts[at].row)
+
+  part = outline.parts[at]
+  prove every i, other in outline.parts {
+    (other.series == part.series) == share_a_series(scheme, rows, other.row, part.row)
+  } by {
+    series_agree(outline, scheme, rows, i, at)
+  }
+
+  prove every r in 0..part.row {
+    if share_a_series(scheme, rows, r, part.row) {
+      outline.find(rows[r].id) is some(i) and i < at and outline.parts[i].row == r
+    }
+  }
+
+  prove outline.counts_on(numbers, at)
+  if outline.parts[..at].find_last_where(earlier => earlier.series == part.series) is some(last) {
+    prove every r in outline.parts[last].row + 1..part.row {
+      not share_a_series(scheme, rows, r, part.row)
+    }
+
+    ordinal_follows(scheme, rows, outline.parts[last].row, part.row)
+    counting_gives_ordinals(outline, scheme, rows, numbers, last)
+  }
+}
+
+proof fn ordinal_follows(scheme: Scheme, rows: [Row], last: Int, at: Int) {
+  require 0 <= last < at, share_a_series(scheme, rows, last, at)
+  require every i in last + 1..at { not share_a_series(scheme, rows, i, at) }
+
+  claim ordinal(scheme, rows, at) == ordinal(scheme, rows, last) + 1
+
+  prove range_list(0, at)[last] == last
+  prove range_list(0, at).find_last_where(i => share_a_series(scheme, rows, i, at)) == last
+}
