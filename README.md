@@ -91,11 +91,13 @@ The claims are on the public calls, in numbering.stet. The rules that they name 
 - `Numbering` on a tree gives just what `of_rows` gives for that tree's nodes in reading order, each at its depth. That's proved for a plain tree of records, and not for your own type's `id`, `kind` and `children`.
 
 **Only tested,** with examples and against a plain model on random schemes and editions:
-- Which number a new node gets among frozen ones.
+- That a new node among frozen ones takes the next whole number if it's free, and otherwise a suffix.
+- That a `FrozenError` names frozen labels which are refused by themselves, and gives `earlier` and `later` in reading order.
 - That no phrase of a reference can be left out without changing or blurring the one before it. A reference isn't always the shortest one that would do.
 
 **Only tested with examples:**
 - That `Scheme` accepts a good scheme. It's proved that one which it accepts has the counters that it was given.
-- Which case a failure is, apart from those of `resolve`, and the ids and the sentence that it has.
+- Which suffix a new node gets.
+- Which case a failure is, apart from those of `resolve`, and its sentence and other details.
 
 test/large.stet runs wide, crowded and deep documents of 100,000 nodes or more, in about a second altogether. Numbering takes time in proportion to the nodes and their labels. A reference takes up to its target's depth times the depth at which it stands.

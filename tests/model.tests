@@ -167,6 +167,31 @@ test "through several editions, frozen labels stay and all labels increase" (see
   }
 }
 
+test "a new node takes the next whole number if it's free, and otherwise a suffix" (seed: u64) {
+  var rng = random.new(seed), frozen = Map<Text, Text>()
+  model = Model.deep(edit rng, 15)  // The model's numerals stop at 39.
+  for at, label in model.hand_made_labels(edit rng) {
+    if label is some(text) { frozen[model.rows[at].id] = text }
+  }
+
+  // The model's insertions need depths that don't skip.
+  var amended = copy model
+  for at, edit row in amended.rows { row.depth = model.path(at).size - 1 }
+  amended.amend(edit rng)
+
+  labels = amended.numbered(frozen).labels()
+  ids = amended.rows.map(row => row.id)
+  for at in amended.parts().filter(at => not frozen.has(ids[at])) {
+    style = (try amended.counter(at)).style
+    before = amended.earlier(at).last().map(other => rank(style, labels[ids[other]]).0) else 0
+    later =
+      amended.parts().filter(other => frozen.has(ids[other]) and amended.earlier(other).has(at))
+    is_free = later.all(other => (before + 1, "") < rank(style, frozen[ids[other]]))
+    (whole, suffix) = rank(style, labels[ids[at]])
+    expect (whole, suffix.is_empty()) == if is_free { (before + 1, true) } else { (before, false) }
+  }
+}
+
 // Labels that the package didn't give out, with gaps and long suffixes. Every number is higher than
 // all the earlier ones, so they're in order whatever their series.
 fn Model.hand_made_labels(self, edit rng: Rng) -> List<Text?> {
