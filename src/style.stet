@@ -66,6 +66,8 @@ pub proof fn writing_is_unambiguous(style: Style, a: Number, b: Number) {
 fn Style.is_capital(self) -> Bool { self is :upper_letters | :upper_roman }
 
 fn swap_case(byte: u8) -> u8 {
+  claim result.lower_ascii() == byte.lower_ascii() and (result != byte) == byte.is_letter()
+
   match byte {
     'a'..='z' => byte - 32
     'A'..='Z' => byte + 32
