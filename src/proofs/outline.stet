@@ -80,10 +80,6 @@ pub proof fn counting_gives_ordinals(
 
   prove outline.counts_on(numbers, at)
   if outline.parts[..at].find_last_where(earlier => earlier.series == part.series) is some(last) {
-    prove every r in outline.parts[last].row + 1..part.row {
-      not share_a_series(scheme, rows, r, part.row)
-    }
-
     ordinal_follows(scheme, rows, outline.parts[last].row, part.row)
     counting_gives_ordinals(outline, scheme, rows, numbers, last)
   }
@@ -96,5 +92,4 @@ proof fn ordinal_follows(scheme: Scheme, rows: [Row], last: Int, at: Int) {
   claim ordinal(scheme, rows, at) == ordinal(scheme, rows, last) + 1
 
   prove range_list(0, at)[last] == last
-  prove range_list(0, at).find_last_where(i => share_a_series(scheme, rows, i, at)) == last
 }
