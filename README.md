@@ -73,7 +73,7 @@ Freezing 4(2) also freezes 4. Numbering fails if frozen labels are out of order,
 | a Schedule's clause | the main text | clause 3 of Schedule 1 |
 | 4(a), where another counter has a 4(a) too | 5 | paragraph (a) of clause 4 |
 
-A reference is read in the nearest scope that has nodes of its counter, and never further out. Dotted and dashed labels aren't shortened.
+A reference is read in the nearest scope that has nodes of its counter, and never further out. Dotted and dashed labels aren't shortened. What follows "of" has to be the node's scope, or the one that its dotted or dashed label starts in, and not just any node around it.
 
 ## What's proved and what's tested
 The claims are on the public calls, in numbering.stet. The rules that they name are in src/rows.stet for scopes and labels, src/spelling.stet for numerals, src/reading.stet for what a reference means, and src/phrasing.stet for how one is worded.
@@ -84,9 +84,9 @@ The claims are on the public calls, in numbering.stet. The rules that they name 
 - In one series and scope, labels increase in reading order, and no two nodes share a label or a short label. A short label is the whole label, except that a bracketed one leaves out its scope's.
 - With nothing frozen, each series and scope counts 1, 2, 3, with no gaps and no suffixes.
 - If numbering succeeds, every frozen label is its node's label. So frozen labels that are out of order are never accepted.
-- Frozen labels are accepted whenever they keep those rules, together with the labels that they're built on. So there's always room. After any insertions that leave the old nodes their kinds, scopes and order, all or some of an edition's labels can be frozen (proved.stet).
+- Frozen labels are accepted whenever they keep those rules, together with the labels that they're built on. The rules take what a number is from the code, in src/number.stet, so a whole number has to fit in an Int. There's always room. After any insertions that leave the old nodes their kinds, scopes and order, all or some of an edition's labels can be frozen (proved.stet).
 - `cite` words a reference to any numbered node from any node, or from outside, and `resolve` takes it back to its target from there. The wording ends at the first phrase whose label is clear to its reader, and skips the scopes that a dotted or dashed label names unless they're needed.
-- `resolve` returns what a reader who looks at every node would find. It fails if any phrase, inner or outer, has no meaning or several.
+- `resolve` returns what a reader would find by trying src/reading.stet's rules on every node. It fails if any phrase, inner or outer, has no meaning or several.
 - `of_rows`, `labels`, `short_label`, `cite` and `resolve` never panic, unless memory runs out.
 - `Numbering` on a tree gives just what `of_rows` gives for that tree's nodes in reading order, each at its depth. That's proved for a plain tree of records, and not for your own type's `id`, `kind` and `children`.
 
@@ -96,8 +96,8 @@ The claims are on the public calls, in numbering.stet. The rules that they name 
 - That no phrase of a reference can be left out without changing or blurring the one before it. A reference isn't always the shortest one that would do.
 
 **Only tested with examples:**
-- That `Scheme` accepts a good scheme. It's proved that one which it accepts has the counters that it was given.
+- That `Scheme` accepts a good scheme, and that a suffix may use every letter. It's proved that a scheme which it accepts has the counters that it was given.
 - Which suffix a new node gets.
 - Which case a failure is, apart from those of `resolve`, and its sentence and other details.
 
-test/large.stet runs wide, crowded and deep documents of 100,000 nodes or more, in about a second altogether. Numbering takes time in proportion to the nodes and their labels. A reference takes up to its target's depth times the depth at which it stands.
+test/large.stet runs wide, crowded and deep documents of 100,000 nodes or more, in about a second altogether. Numbering takes time in proportion to the nodes and their labels. A new label may be as long as the frozen ones beside it, plus a few letters. A reference takes up to its target's depth times the depth at which it stands.
