@@ -28,3 +28,16 @@ test "a name that would make references ambiguous is refused" {
   expect Scheme([schedule], document: name) fails :ambiguous_name(_)
   expect Scheme([schedule], document: "the Bill of Rights").document == "the Bill of Rights"
 }
+
+test "a blank name for the document is refused" {
+  expect Scheme([Counter { kinds: ["clause"] }], document: each("", "  ")) fails SchemeError(_)
+}
+
+test "a blank kind is refused if it's numbered" {
+  expect Scheme([Counter { kinds: ["clause", each("", " ")] }]) fails SchemeError(_)
+}
+
+test "an unnumbered kind may be blank" {
+  kind = each("", " ")
+  expect Scheme([Counter { kinds: ["clause"] }], [kind]).knows(kind)
+}
