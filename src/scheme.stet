@@ -28,6 +28,12 @@ pub type Scheme {
     }
   }
 
+  // Every name that a reference can print gives its reader something to read.
+  claim not @document.is_blank()
+  claim every counter in @counters {
+    every kind in counter.kinds { not kind.is_blank() }
+  }
+
 pub type SchemeError = repeated_kind(Text) | unnumbered_scope(Text) | ambiguous_name(Text)
 
 SchemeError is Shown {
