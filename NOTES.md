@@ -8,7 +8,7 @@
 - **May "of" name any node around the target?** We say no. It has to name the target's scope, or the scope that its dotted label starts in. So `resolve` refuses "section 1.1.1 of appendix 1", and "clause 1 of Part I" if clauses run on through Parts. Reading those would also shorten the wording above.
 - **Should labels that were published in another convention be accepted?** We say no. UK statutes put (aa) between (a) and (b), but here (aa) is the 27th letter, so freezing those three is refused as out of order. The alternative is a style for that convention.
 - **May a counter restart in a node that has no label, such as a definition?** We say no, since a reference couldn't name that scope. The alternative is for the caller to give such nodes names.
-- **Which names may a scheme use?** We refuse some that a person wouldn't misread, such as the kind "Statement of Work", and the document name "Rule Book" if "Rule" is a numbered kind ("the Rule Book" is fine). We accept a blank name, though it gives "clause 1 of " with nothing after it. The alternative is to refuse only a name that a real label could be taken for, and blank ones.
+- **Which names may a scheme use?** We refuse some that a person wouldn't misread, such as the kind "Statement of Work", and the document name "Rule Book" if "Rule" is a numbered kind ("the Rule Book" is fine). The alternative is to refuse only a name that a real label could be taken for.
 
 ## Rules that must always hold
 1. No two nodes in one series and scope share a label.
@@ -19,9 +19,11 @@
 6. Every shortened reference resolves to its target from where it stands.
 7. Frozen labels that keep the other rules are accepted, however long their suffixes are.
 8. No two nodes share an id, whether or not they're numbered.
+9. No reference prints a blank name. A scheme is refused if its document's name or a numbered kind is empty or all white space, and the failure says which.
 
 ## Other rules
 - A node whose kind the scheme doesn't list is refused, and so is a kind that's listed twice.
+- White space in a name means any of Unicode's, including no-break and zero-width spaces.
 - Counters start at 1. To start elsewhere, freeze the first node. A label can't be a bare 0, or have a whole number above 2^63 - 1, which is 14 letters. After that number come suffixes.
 - A frozen label has to be spelled as the package would write it. So 04, iiii and a suffix that ends in Z are refused, since Z is kept for making room below A.
 - After z, letters go on with aa and ab. After the suffix Y come YA and YB. Roman numerals write 4000 as MMMM.

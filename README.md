@@ -31,7 +31,7 @@ demo/main.stet does the same with a tree type of its own, and prints both editio
 
 | Call | What it does |
 |-|-|
-| `Scheme(counters, unnumbered, document)` | Checks the counters. `unnumbered` lists the kinds that get no label, and `document` is what references call the whole, by default "this document". |
+| `Scheme(counters, unnumbered, document)` | Checks the counters. `unnumbered` lists the kinds that get no label, and `document` is what references call the whole, by default "this document". Neither that name nor a numbered kind can be blank. |
 | `Numbering(scheme, roots, frozen)` | Numbers your own tree, whose type `is Tree`, with `id`, `kind` and `children`. Ids have to be unique. |
 | `Numbering.of_rows(scheme, rows, frozen)` | The same for rows in reading order. A row's parent is the nearest earlier one of smaller depth. |
 | `label(id)` | The whole label, such as `4(2)(b)`. |
@@ -79,6 +79,7 @@ A reference is read in the nearest scope that has nodes of its counter, and neve
 The claims are on the public calls, in numbering.stet. The rules that they name are in src/rows.stet for scopes and labels, src/spelling.stet for numerals, src/reading.stet for what a reference means, and src/phrasing.stet for how one is worded.
 
 **Proved,** for every scheme, list of rows and set of frozen labels:
+- A scheme is never accepted if its document's name or a numbered kind is blank.
 - Rows are refused with an `OutlineError` exactly when an id is repeated or a kind is unknown. Otherwise each node's series and scope are the ones described above.
 - `labels` and `label` agree, and have a label for each numbered node and no other. `labels` is in reading order. Each label is a number in its counter's style and form, after the label of its scope unless it's plain.
 - In one series and scope, labels increase in reading order, and no two nodes share a label or a short label. A short label is the whole label, except that a bracketed one leaves out its scope's.

@@ -34,7 +34,12 @@ pub type Scheme {
     every kind in counter.kinds { not kind.is_blank() }
   }
 
-pub type SchemeError = repeated_kind(Text) | unnumbered_scope(Text) | ambiguous_name(Text)
+pub type SchemeError =
+  | repeated_kind(Text)
+  | unnumbered_scope(Text)
+  | ambiguous_name(Text)
+  | blank_document
+  | blank_kind
 
 SchemeError is Shown {
   fn text(self) -> Text {
@@ -43,6 +48,8 @@ SchemeError is Shown {
       :unnumbered_scope(kind) =>
         "a counter restarts in \"{kind}\", which needs a counter so that references can name it"
       :ambiguous_name(name) => "references that use the name \"{name}\" could be misread"
+      :blank_document => "the document's name is blank, but references have to print it"
+      :blank_kind => "a numbered kind is blank, but references have to print it"
     }
   }
 }
@@ -63,6 +70,9 @@ pub fn Scheme.new(
       result.knows(kind) == (result.counter_of(kind) is not none or unnumbered.has(kind))
     }
   }
+
+  if document.is_blank() { fail :blank_document }
+  if counters.any(counter => counter.kinds.any(kind => kind.is_blank())) { fail :blank_kind }
 
   var kinds = Map<Text, Size?>()
   for at, counter in counters {

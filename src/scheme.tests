@@ -30,11 +30,13 @@ test "a name that would make references ambiguous is refused" {
 }
 
 test "a blank name for the document is refused" {
-  expect Scheme([Counter { kinds: ["clause"] }], document: each("", "  ")) fails SchemeError(_)
+  name = each("", "  ", "\t\n", "\u{a0}")
+  expect Scheme([Counter { kinds: ["clause"] }], document: name) fails :blank_document
 }
 
 test "a blank kind is refused if it's numbered" {
-  expect Scheme([Counter { kinds: ["clause", each("", " ")] }]) fails SchemeError(_)
+  kind = each("", " ", "\t\n", "\u{a0}")
+  expect Scheme([Counter { kinds: ["clause", kind] }]) fails :blank_kind
 }
 
 test "an unnumbered kind may be blank" {

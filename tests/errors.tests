@@ -7,6 +7,9 @@ test "a scheme's failures print as sentences" {
     == `a counter restarts in "list", which needs a counter so that references can name it`
   expect "{SchemeError.ambiguous_name("this")}"
     == `references that use the name "this" could be misread`
+  expect "{SchemeError.blank_document}"
+    == "the document's name is blank, but references have to print it"
+  expect "{SchemeError.blank_kind}" == "a numbered kind is blank, but references have to print it"
 }
 
 test "a document's failures name the nodes at fault" {
