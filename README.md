@@ -75,6 +75,11 @@ Freezing 4(2) also freezes 4. Numbering fails if frozen labels are out of order,
 
 A reference is read in the nearest scope that has nodes of its counter, and never further out. Dotted and dashed labels aren't shortened. What follows "of" has to be the node's scope, or the one that its dotted or dashed label starts in, and not just any node around it.
 
+## Limits
+- (aa) is the 27th letter, and not an insertion after (a) as in UK statutes. So freezing (a), (aa) and (b) is refused as out of order.
+- A counter restarts only in a numbered kind, and not in one that has no label, such as a definition.
+- A numbered kind can't contain the word "of" or "this", so "Statement of Work" is refused. The document's name can't look like a reference, so "Rule Book" is refused where Rule is a numbered kind. "the Rule Book" is fine.
+
 ## What's proved and what's tested
 The claims are on the public calls, in numbering.stet. The rules that they name are in src/rows.stet for scopes and labels, src/spelling.stet for numerals, src/reading.stet for what a reference means, and src/phrasing.stet for how one is worded.
 
