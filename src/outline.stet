@@ -25,6 +25,17 @@ pub fn Part.stem(self, scheme: Scheme) -> Size? {
   if @counter(scheme).form == :plain { none } else { @series.scope }
 }
 
+// Whether one place is another, or is around it. A place is a part, or none for the document.
+pub spec fn encloses(parts: [Part], outer: Size?, inner: Size?) -> Bool {
+  decreases (inner else -1) + 1
+  claim if result { (outer else -1) <= (inner else -1) }
+
+  if outer is none or outer == inner { return true }
+  at = inner else return false
+  parent = parts.get(at)?.parent else return false
+  parent < at and encloses(parts, outer, parent)
+}
+
 // A node is either a part, or lies in one, or in none.
 pub type Place = part(Size) | inside(Size?)
 

@@ -72,13 +72,28 @@ spec fn is_found(labeled: Labeled, kind: [u8], label: [u8], search: Search, at: 
   match search {
     :around(here) => home_of(labeled, at) == nearest_home_of(labeled, series.counter, here)
     :within(some(scope)) if has_its_own(labeled, kind, label, scope) => series.scope == scope
+    :within(some(outer)) if not is_home_to(labeled, kind, label, outer) =>
+      may_follow_of(labeled, outer, at)
     :within(place) => home_of(labeled, at) == place
   }
+}
+
+// "of" may name any part around this one, as far out as its home.
+spec fn may_follow_of(labeled: Labeled, outer: Size, at: Int) -> Bool {
+  part = labeled.outline.parts.get(at) else return false
+  encloses(labeled.outline.parts, outer, part.parent)
+    and encloses(labeled.outline.parts, home_of(labeled, at), outer)
 }
 
 spec fn has_its_own(labeled: Labeled, kind: [u8], label: [u8], scope: Int) -> Bool {
   any at, part in labeled.outline.parts {
     is_called(labeled, kind, label, at) and part.series.scope == scope
+  }
+}
+
+spec fn is_home_to(labeled: Labeled, kind: [u8], label: [u8], home: Size) -> Bool {
+  any at in 0..labeled.labels.size {
+    is_called(labeled, kind, label, at) and home_of(labeled, at) == home
   }
 }
 

@@ -6,11 +6,14 @@
 // home to any part of that counter. It's never tried further out, so "clause 7" in a Schedule of
 // three clauses is an error, and not the seventh clause of the contract.
 //
+// "of" may name any part around the one that's meant, as far out as its home. So "clause 3 of
+// Part II" is read even where clauses run on through Parts.
+//
 // Here, a `Size?` that stands for a place is the position of a part, or none for the document.
 
 import ./counter { Form }
 import ./labels { Labeled, stem_label }
-import ./outline { Part }
+import ./outline { Part, encloses }
 import ./style
 import ./wording { chained, connective, is_one_phrase, last_connective, last_kind, pieces_of }
 
@@ -272,7 +275,53 @@ fn References.find(self, kind: Str, label: Str, search: Search) -> List<Size> {
     :within(scope) => scope
   }
 
-  @named(home, label).filter(at => @part(at).kind == kind)
+  at_home = @named(home, label).filter(at => @part(at).kind == kind)
+  if at_home.is_empty() and search is :within(some(outer)) {
+    return @named_around(kind, label, outer).filter(at => @surroundings(at).has(outer))
+  }
+
+  at_home
+}
+
+// Returns the parts of a kind that have a short label, and whose home is at or around a part.
+fn References.named_around(self, kind: Str, label: Str, inner: Size) -> List<Size> {
+  require inner < @bases.size
+
+  claim has_no_repeats(result)
+  claim every at: Size {
+    result.has(at)
+      == (is_called(@labeled, kind.bytes, label.bytes, at)
+        and encloses(@labeled.outline.parts, home_of(@labeled, at), inner))
+  }
+
+  counter = @labeled.scheme.counter_of(kind) else return []
+  var found = List<Size>(), place: Size? = inner
+  loop {
+    decreases (place else -1) + 1
+
+    home = @nearest_home(counter, place)
+    found.extend(@named(home, label).filter(at => @part(at).kind == kind))
+    place = @part(home else return found).parent
+  }
+}
+
+// Returns the parts that may follow "of" after this one, from its parent out to its home.
+fn References.surroundings(self, at: Size) -> List<Size> {
+  require at < @bases.size
+
+  claim every outer: Size { result.has(outer) == may_follow_of(@labeled, outer, at) }
+
+  home = @home(at)
+  var found = List<Size>(), place = @part(at).parent
+  while place is some(outer) {
+    decreases (place else -1) + 1
+
+    found.push(outer)
+    if outer == home { break }
+    place = @part(outer).parent
+  }
+
+  found
 }
 
 fn References.nearest_home(self, counter: Size, here: Size?) -> Size? {

@@ -1,7 +1,7 @@
 // Compares references with a slow reader, on random schemes and documents. The reader calls none of
 // the package's code, and goes by what's printed beside each node.
 
-import numbering { Numbering, ReferenceError }
+import numbering { Counter, Form, Numbering, ReferenceError, Row }
 import random { Rng }
 import ./model { Model, random_counters }
 
@@ -29,8 +29,20 @@ fn first_label(label: Str) -> Str {
   if label.ends_with(")") and at > 0 { first_label(label[..at]) } else { label }
 }
 
-// Every node that a reader at `here` could take a chain of phrases to mean.
-fn Model.meanings(self, printed: [Text], phrases: [Text], here: Int?) -> List<Int> {
+// Whether a node is around this one, and is no further out than the scope that its label starts in.
+fn Model.may_name(self, outer: Int, at: Int) -> Bool {
+  @path(at)[1..].has(outer) and not (@home(at) is some(home) and @path(home)[1..].has(outer))
+}
+
+// Every node that a reader at `here` could take a chain of phrases to mean. For a strict one, "of"
+// names only a node's scope, or the scope that its label starts in.
+fn Model.meanings(
+  self,
+  printed: [Text],
+  phrases: [Text],
+  here: Int?,
+  is_strict: Bool = false,
+) -> List<Int> {
   if phrases[0].strip_prefix("this ") is some(kind) {
     if phrases.size > 1 { return [] }
     return @around(here).filter(at => @rows[at].kind == kind).first_items(1).list()
@@ -46,10 +58,11 @@ fn Model.meanings(self, printed: [Text], phrases: [Text], here: Int?) -> List<In
     return heads.filter(at => @home(at) == home).flat_map(at => @spelled(printed, at, wanted))
   }
 
-  @meanings(printed, phrases[1..], here).flat_map(outer => {
-    own = heads.filter(at => @scope(at) == outer)
-    if not own.is_empty() { return own.flat_map(at => @spelled(printed, at, wanted)) }
-    heads.filter(at => @home(at) == outer).flat_map(at => @spelled(printed, at, wanted))
+  @meanings(printed, phrases[1..], here, is_strict).flat_map(outer => {
+    var found = heads.filter(at => @scope(at) == outer)
+    if found.is_empty() { found = heads.filter(at => @home(at) == outer) }
+    if found.is_empty() and not is_strict { found = heads.filter(at => @may_name(outer, at)) }
+    found.flat_map(at => @spelled(printed, at, wanted))
   })
 }
 
@@ -90,6 +103,37 @@ fn confusing(edit rng: Rng) -> Model {
   model
 }
 
+// A manual whose chapters and appendices each hold a run of sections, one inside the next. They may
+// start anywhere, even inside each other, so many dotted labels look alike.
+fn dotted(edit rng: Rng) -> Model {
+  kinds: List<Text> = ["chapter", "appendix", "annex", "section", "step"]
+  counters = kinds.map(kind => match kind {
+    "section" => Counter {
+      kinds: [kind],
+      form: :dotted,
+      restarts_in: kinds.filter(_ => rng.below(12) > 0),
+    }
+    "step" => Counter {
+      kinds: [kind],
+      form: Form.all[rng.below(Form.all.size)],
+      restarts_in: kinds.filter(_ => rng.below(2) == 0),
+    }
+    else => Counter { kinds: [kind], restarts_in: kinds.filter(_ => rng.below(12) == 0) }
+  })
+
+  var rows = List<Row>(), depth = 0
+  for head in kinds[..3] + [kinds[rng.below(3)]] {
+    depth = rng.below(depth + 1)
+    for kind in [head].list()
+        + List.filled_by(2 + rng.below(3), _ => kinds[if rng.below(6) == 0 { 4 } else { 3 }]) {
+      rows.push(Row { id: "{rows.size}", kind, depth })
+      depth += 1
+    }
+  }
+
+  Model { counters, rows }
+}
+
 fn Model.printed(self, numbers: Numbering) -> List<Text> {
   @rows.map(row => numbers.short_label(row.id) else "")
 }
@@ -116,20 +160,21 @@ fn Model.careless(self, printed: [Text], target: Int, edit rng: Rng) -> List<Tex
 }
 
 // The reader starts from the outermost phrase, and gives up at the first that isn't clear.
-fn Model.read(self, printed: [Text], phrases: [Text], here: Int?) -> Text fails ReferenceError {
+fn Model.read(self, printed: [Text], phrases: [Text], here: Int?, is_strict: Bool = false) -> Text
+    fails ReferenceError {
   for start in reverse 0..phrases.size {
     if phrases[start] == "this document" { continue }
-    found = @meanings(printed, phrases[start..], here)
+    found = @meanings(printed, phrases[start..], here, is_strict)
     if found.is_empty() { fail :no_match(phrases.join(" of ")) }
     if found.size > 1 { fail :ambiguous(phrases.join(" of ")) }
   }
 
-  @rows[@meanings(printed, phrases, here)[0]].id
+  @rows[@meanings(printed, phrases, here, is_strict)[0]].id
 }
 
 test "a careless reference is resolved, or refused, just as a reader would" (seed: u64) {
   var rng = random.new(seed)
-  model = confusing(edit rng)
+  model = if each(false, true) { dotted(edit rng) } else { confusing(edit rng) }
   numbers = model.numbered()
   printed = model.printed(numbers)
   for target in model.parts() {
@@ -139,6 +184,22 @@ test "a careless reference is resolved, or refused, just as a reader would" (see
       from: Str? = if here is some(at) { model.rows[at].id } else { none }
       expected = model.read(printed, phrases, here) catch e { "refused: {e}" }
       expect (numbers.resolve(phrases.join(" of "), from) catch e { "refused: {e}" }) == expected
+    }
+  }
+}
+
+test "a reference that a strict reader understands resolves to the same node" (seed: u64) {
+  var rng = random.new(seed)
+  model = if each(false, true) { dotted(edit rng) } else { confusing(edit rng) }
+  numbers = model.numbered()
+  printed = model.printed(numbers)
+  for target in model.parts() {
+    for _ in 0..4 {
+      phrases = model.careless(printed, target, edit rng)
+      here = Size.of(rng.below(model.rows.size + 1) - 1)
+      from: Str? = if here is some(at) { model.rows[at].id } else { none }
+      meant = model.read(printed, phrases, here, is_strict: true) catch _ { continue }
+      expect numbers.resolve(phrases.join(" of "), from) == meant
     }
   }
 }

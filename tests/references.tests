@@ -1,5 +1,8 @@
 import numbering { Counter, Numbering, Scheme }
-import ./samples { rows, sample_contract, sample_manual }
+import ./samples {
+  contract_in_parts, manual_with_appendix, manual_with_inner_appendix, rows, sample_contract,
+  sample_manual,
+}
 
 test "a reference is read from where it stands" {
   numbers = sample_contract()
@@ -21,6 +24,61 @@ test "a reference may be longer than it has to be" {
   )
   expect numbers.resolve(reference, from: "interest") == "costs"
   expect sample_manual().resolve("section 1.1.1 of section 1.1 of chapter 1") == "spares"
+}
+
+test "\"of\" may name a Part that clauses run on through" {
+  numbers = contract_in_parts()
+  expect numbers.resolve("clause 3 of Part II") == "payment"
+  expect numbers.resolve("clause 3(1)(a) of Part II") == "invoice"
+  expect numbers.resolve("clause 2 of Part II of Schedule 1") == "discounts"
+  expect numbers.resolve("clause 2 of Part II", from: "rates") == "discounts"
+  expect numbers.resolve("clause 2 of this Part", from: "terms") == "notice"
+}
+
+test "\"of\" has to name a node around the target, and none beyond where its label starts" {
+  numbers = contract_in_parts()
+  expect numbers.resolve("clause 2 of this Part", from: "payment") fails :no_match(_)
+
+  reference = each(
+    "clause 3 of Part I",
+    "clause 3 of clause 3",
+    "paragraph (a) of clause 3",
+    "subclause (1) of Part II",
+    "subclause (1) of this document",
+  )
+  expect numbers.resolve(reference) fails :no_match(_)
+}
+
+test "\"of\" may name any node that a dotted label is built on" {
+  numbers = manual_with_appendix()
+  expect numbers.resolve("section 1.1.1 of appendix 1", from: "care") == "bolts"
+  expect numbers.resolve("section 1.1.1 of section 1.1 of appendix 1", from: "care") == "bolts"
+  expect numbers.resolve("section 1.1.1.1 of section 1.1 of appendix 1", from: "care") == "threads"
+  expect numbers.resolve("section 1.1.1 of chapter 2", from: "care") fails :no_match(_)
+  expect numbers.resolve("section 1.1.1", from: "care") fails :ambiguous(_)
+}
+
+test "a node's own sections come before others inside it, and those are all alike" {
+  numbers = manual_with_inner_appendix()
+  expect numbers.resolve("section 1.1 of chapter 1") == "tools"
+  expect numbers.resolve("section 1.1.1 of chapter 1") fails :ambiguous(_)
+}
+
+test "brackets choose between nodes that are alike, but don't bring in one that comes later" {
+  numbers = manual_with_inner_appendix()
+  expect numbers.resolve("section 1.1.1(1) of chapter 1") == "tighten"
+  expect numbers.resolve("section 1.1(1) of chapter 1") fails :no_match(_)
+}
+
+test "a label that starts in a node comes before one that starts further out" {
+  scheme = Scheme([
+    Counter { kinds: ["Schedule"] },
+    Counter { kinds: ["clause"], restarts_in: ["Schedule"] },
+    Counter { kinds: ["form"] },
+    Counter { kinds: ["sub"], form: :dotted, restarts_in: ["clause", "form"] },
+  ])
+  numbers = Numbering.of_rows(scheme, rows("Schedule a\n form b\n  sub c\n clause d\n  sub e"))
+  expect numbers.resolve("sub 1.1 of Schedule 1") == "e"
 }
 
 test "a label that's missing nearby isn't looked for further out" {

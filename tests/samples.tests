@@ -100,3 +100,70 @@ pub fn sample_manual() -> Numbering {
       """),
   )
 }
+
+// Clauses run on through Parts, and both start again in a Schedule.
+pub fn contract_in_parts() -> Numbering {
+  scheme = Scheme([
+    Counter { kinds: ["Schedule"] },
+    Counter { kinds: ["Part"], style: :upper_roman, restarts_in: ["Schedule"] },
+    Counter { kinds: ["clause"], restarts_in: ["Schedule"] },
+    Counter { kinds: ["subclause"], form: :bracketed, restarts_in: ["clause"] },
+    Counter {
+      kinds: ["paragraph"],
+      style: :lower_letters,
+      form: :bracketed,
+      restarts_in: ["subclause"],
+    },
+  ])
+
+  Numbering.of_rows(scheme, rows("""
+    Part general
+      clause terms
+      clause notice
+    Part money
+      clause payment
+        subclause due
+          paragraph invoice
+    Schedule prices
+      Part labor
+        clause rates
+      Part goods
+        clause discounts
+    """))
+}
+
+// Chapter 1 and appendix 1 both have sections 1.1, 1.1.1 and 1.1.1.1.
+pub fn manual_with_appendix() -> Numbering {
+  Numbering.of_rows(
+    manual(),
+    rows("""
+      chapter setup
+        section tools
+          section spares
+            section fuses
+      chapter care
+      appendix tables
+        section sizes
+          section bolts
+            section threads
+        section weights
+      """),
+  )
+}
+
+// The appendix is inside chapter 1, and both have sections 1.1 and 1.1.1.
+pub fn manual_with_inner_appendix() -> Numbering {
+  Numbering.of_rows(
+    manual(),
+    rows("""
+      chapter setup
+        section tools
+          section spares
+        appendix tables
+          section sizes
+            step measure
+            section bolts
+              step tighten
+      """),
+  )
+}
