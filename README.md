@@ -72,10 +72,13 @@ Freezing 4(2) also freezes 4. Numbering fails if frozen labels are out of order,
 | 4(2)(b) | a Schedule with clauses of its own | clause 4(2)(b) of this document |
 | a Schedule's clause | the main text | clause 3 of Schedule 1 |
 | 4(a), where another counter has a 4(a) too | 5 | paragraph (a) of clause 4 |
+| an appendix's 1.1.1, where chapter 1 has one too | chapter 2 | section 1.1.1 of appendix 1 |
 
 A reference is read in the nearest scope that has nodes of its counter, and never further out. Dotted and dashed labels aren't shortened.
 
 In "X of Y", Y may be any numbered node around X, as far out as the scope that X's label starts in. So `resolve` reads "clause 3 of Part II" even where clauses run on through Parts, but not "paragraph (a) of clause 3" for 3(1)(a). Nodes whose scope is Y come first, then those whose label starts in Y, and only then the others.
+
+`cite` never adds a Part that the reader can do without. After "of" it names the scope that the label starts in, or if that leaves a dotted or dashed label in doubt, the outermost node that the label is built on which settles it.
 
 ## Limits
 - (aa) is the 27th letter, and not an insertion after (a) as in UK statutes. So freezing (a), (aa) and (b) is refused as out of order.

@@ -60,11 +60,36 @@ fn References.phrases(self, target: Size, here: Size?) -> List<Text> {
       and phrase == kind_of(@labeled, at) + [' '] + label_of(@labeled, meant, here)
     phrases.push(phrase)
     brackets = ""
-    outer = if @is_only(at, label, :within(@home(at))) { @home(at) } else { @part(at).series.scope }
-    prove outer == outer_of(@labeled, at)
-    at = outer else return phrases + [@labeled.scheme.document]
+    at = @outer(at, label) else return phrases + [@labeled.scheme.document]
     spec meant = at
   }
+}
+
+// Returns what follows "of" after a part. That's its home, or else the outermost of the parts that
+// its label is built on which leaves no doubt.
+fn References.outer(self, at: Size, label: Str) -> Size? {
+  require at < @bases.size
+
+  claim if label == @labeled.printed(at) { result == outer_of(@labeled, at) }
+
+  if @is_only(at, label, :within(@home(at))) { return @home(at) }
+
+  // Looking the label up in each of those parts would take their number times as long.
+  var in_doubt = Set<Size>()
+  for rival in @named_around(@part(at).kind, label, at) {
+    if rival != at { in_doubt.extend(@surroundings(rival)) }
+  }
+
+  // A part's own scope always settles it.
+  var outer = try @part(at).series.scope, inner = outer
+  while @part(inner).stem(@labeled.scheme) is some(stem) {
+    decreases inner
+
+    if not in_doubt.has(stem) { outer = stem }
+    inner = stem
+  }
+
+  outer
 }
 
 // Whether a part is the only one of its kind that its short label could mean.

@@ -67,11 +67,18 @@ spec fn outer_of(labeled: Labeled, at: Size) -> Size? {
   claim if result is some(outer) { outer < at }
 
   home = home_of(labeled, at)
-  if is_clear(labeled, at, :within(home)) {
-    home
-  } else {
-    (try labeled.outline.parts.get(at)).series.scope
-  }
+  if is_clear(labeled, at, :within(home)) { home } else { settling_stem(labeled, at, at) }
+}
+
+// Of the parts that the label of `inner` is built on, the outermost in which `at` is clear.
+spec fn settling_stem(labeled: Labeled, at: Size, inner: Size) -> Size? {
+  decreases inner
+  claim if result is some(stem) { stem < inner }
+
+  if form_of(labeled, inner) == :plain { return none }
+  stem = try (try labeled.outline.parts.get(inner)).series.scope
+  if settling_stem(labeled, at, stem) is some(outer) { return outer }
+  if is_clear(labeled, at, :within(stem)) { stem } else { none }
 }
 
 spec fn kind_of(labeled: Labeled, at: Int) -> [u8] {

@@ -3,6 +3,7 @@
 import numbering { Counter, Numbering, Row, Scheme }
 
 const size = 100_000
+const run = 2_000
 
 data Wrong { what: Text }
 
@@ -50,8 +51,54 @@ fn deep() {
   confirm("the outermost item", numbers.cite("0", from: "{size - 1}") == "item 1 of this document")
 }
 
+// A chapter and an appendix each have a run of sections, one inside the next, with the same labels.
+// A dotted label is as long as its depth, so these runs are shorter.
+fn dotted(appendix_depth: Int) -> Numbering {
+  manual = Scheme([
+    Counter { kinds: ["chapter"] },
+    Counter { kinds: ["appendix"] },
+    Counter { kinds: ["section"], form: :dotted, restarts_in: ["chapter", "appendix", "section"] },
+  ])
+
+  rows = [("chapter", 0), ("appendix", appendix_depth)].flat_map(((head, start)) => {
+    List.filled_by(run + 1, n => Row {
+      id: "{head} {n}",
+      kind: if n == 0 { head } else { "section" },
+      depth: start + n,
+    })
+  })
+
+  Numbering.of_rows(manual, rows)
+}
+
+fn alike() {
+  deepest = "section 1" + ".1".repeat(run)
+  confirm("an appendix apart", dotted(0).cite("appendix {run}") == "{deepest} of appendix 1")
+
+  // With the appendix inside the chapter's last section, only a section's own scope settles it.
+  numbers = dotted(run + 1)
+  reference = numbers.cite("chapter {run}")
+  confirm("an appendix within", reference.count("section") == run)
+  confirm("every scope in turn", numbers.resolve(reference) == "chapter {run}")
+}
+
+// Each clause is named with the Part that it's in.
+fn in_parts() {
+  contract = Scheme([Counter { kinds: ["Part"] }, Counter { kinds: ["clause"] }])
+  rows = List.filled_by(size, n => {
+    Row { id: "{n}", kind: if n % 2 == 0 { "Part" } else { "clause" }, depth: n % 2 }
+  })
+
+  numbers = Numbering.of_rows(contract, rows)
+  for n in 1..=size / 2 {
+    confirm("clause {n}", numbers.resolve("clause {n} of Part {n}") == "{2 * n - 1}")
+  }
+}
+
 fn main() {
   wide()
   crowded()
   deep()
+  alike()
+  in_parts()
 }

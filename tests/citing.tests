@@ -1,5 +1,8 @@
 import numbering { Counter, Numbering, Scheme }
-import ./samples { contract, rows, sample_contract, sample_manual }
+import ./samples {
+  contract, contract_in_parts, manual_with_appendix, manual_with_inner_appendix, rows,
+  sample_contract, sample_manual,
+}
 
 test "the nearer the target, the shorter the reference" {
   numbers = sample_contract()
@@ -44,6 +47,26 @@ test "a scope that a dotted label already names isn't named again" {
   numbers = Numbering.of_rows(scheme, rows("clause a\n sub b\nSchedule c\n clause d\n  sub e"))
   expect numbers.cite("e", from: "b") == "sub 1.1 of Schedule 1"
   expect numbers.cite("b", from: "e") == "sub 1.1 of this document"
+}
+
+test "a dotted label is followed by the outermost node that settles it" {
+  numbers = manual_with_appendix()
+  expect numbers.cite("threads", from: "care") == "section 1.1.1.1 of appendix 1"
+  expect numbers.cite("weights", from: "care") == "section 1.2"
+  expect numbers.cite("bolts", from: "sizes") == "section 1.1.1 of this appendix"
+  expect numbers.cite("spares") == "section 1.1.1 of chapter 1"
+}
+
+test "a node that holds another section with the same label doesn't settle it" {
+  numbers = manual_with_inner_appendix()
+  expect numbers.cite("spares") == "section 1.1.1 of section 1.1 of chapter 1"
+  expect numbers.cite("bolts") == "section 1.1.1 of appendix 1"
+}
+
+test "a Part that the reader can do without is never added" {
+  numbers = contract_in_parts()
+  expect numbers.cite("discounts", from: "terms") == "clause 2 of Schedule 1"
+  expect numbers.cite("payment", from: "terms") == "clause 3"
 }
 
 test "a nearer node doesn't capture a reference" {

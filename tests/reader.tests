@@ -218,7 +218,7 @@ fn Model.is_clear(self, printed: [Text], phrases: [Text], here: Int?) -> Bool {
 
 test "no phrase can be left out without changing or blurring the one before it" (seed: u64) {
   var rng = random.new(seed)
-  model = confusing(edit rng)
+  model = if each(false, true) { dotted(edit rng) } else { confusing(edit rng) }
   numbers = model.numbered()
   printed = model.printed(numbers)
   for target in model.parts() {
@@ -236,5 +236,28 @@ test "no phrase can be left out without changing or blurring the one before it" 
         }
       }
     }
+  }
+}
+
+// The nodes that a label is built on, outermost first.
+fn Model.stems(self, at: Int) -> List<Int> {
+  if @counter(at)?.form == :plain { return [] }
+  scope = @scope(at) else return []
+  @stems(scope) + [scope]
+}
+
+test "\"of\" names where a label starts, or else the outermost stem that settles it" (seed: u64) {
+  var rng = random.new(seed)
+  model = if each(false, true) { dotted(edit rng) } else { confusing(edit rng) }
+  numbers = model.numbered()
+  printed = model.printed(numbers)
+  for target in model.parts().filter(at => model.counter(at)?.form != :bracketed) {
+    phrase = "{model.rows[target].kind} {printed[target]}"
+    home = model.home(target).map(at => numbers.cite(model.rows[at].id)) else "this document"
+    stems = model.stems(target).map(at => numbers.cite(model.rows[at].id))
+    wordings = [phrase].list() + ([home].list() + stems).map(outer => "{phrase} of {outer}")
+    expect numbers.cite(model.rows[target].id) == wordings.first_where(
+      wording => model.meanings(printed, phrases_of(wording), none) == [target]
+    )
   }
 }
