@@ -60,31 +60,56 @@ fn References.phrases(self, target: Size, here: Size?) -> List<Text> {
       and phrase == kind_of(@labeled, at) + [' '] + label_of(@labeled, meant, here)
     phrases.push(phrase)
     brackets = ""
-    at = @outer(at, label) else return phrases + [@labeled.scheme.document]
+    at = @outer(at) else return phrases + [@labeled.scheme.document]
     spec meant = at
   }
 }
 
 // Returns what follows "of" after a part. That's its home, or else the outermost of the parts that
 // its label is built on which leaves no doubt.
-fn References.outer(self, at: Size, label: Str) -> Size? {
+fn References.outer(self, at: Size) -> Size? {
   require at < @bases.size
 
-  claim if label == @labeled.printed(at) { result == outer_of(@labeled, at) }
+  claim result == outer_of(@labeled, at)
 
+  label = @labeled.short_label(at)
   if @is_only(at, label, :within(@home(at))) { return @home(at) }
 
   // Looking the label up in each of those parts would take their number times as long.
   var in_doubt = Set<Size>()
-  for rival in @named_around(@part(at).kind, label, at) {
+  alike = @named_around(@part(at).kind, label, at)
+  for done, rival in alike {
+    invariant every place: Size {
+      in_doubt.has(place)
+        == any other in alike[..done] { other != at and may_follow_of(@labeled, place, other) }
+    }
+
     if rival != at { in_doubt.extend(@surroundings(rival)) }
   }
 
   // A part's own scope always settles it.
+  proof scope_is_enough(@labeled, at)
   var outer = try @part(at).series.scope, inner = outer
   while @part(inner).stem(@labeled.scheme) is some(stem) {
     decreases inner
+    invariant inner < at
+    invariant (@part(at).series.scope else -1) >= inner
+    invariant encloses(@labeled.outline.parts, inner, @part(at).parent)
+    invariant base_of(@labeled, inner) == home_of(@labeled, at)
+    invariant settling_stem(@labeled, at, at) == (settling_stem(@labeled, at, inner) else outer)
 
+    proof enclosing_is_transitive(@labeled.outline.parts, stem, inner, @part(at).parent)
+    proof home_encloses(@labeled, inner)
+    proof stem_settles(@labeled, at, stem)
+    prove every rival in 0..@bases.size {
+      if may_follow_of(@labeled, stem, rival) {
+        encloses(@labeled.outline.parts, home_of(@labeled, rival), at)
+      }
+    } by {
+      enclosing_is_transitive(@labeled.outline.parts, home_of(@labeled, rival), stem, at)
+    }
+
+    prove in_doubt.has(stem) == not is_clear(@labeled, at, :within(stem))
     if not in_doubt.has(stem) { outer = stem }
     inner = stem
   }

@@ -43,6 +43,7 @@ pub type Outline { pub readonly parts: List<Part>, pub readonly places: Map<Text
   claim every at, part in @parts {
     (part.series.scope else -1) < at and (part.parent else -1) < at
   }
+  claim every part in @parts { encloses(@parts, part.series.scope, part.parent) }
   claim every j, later in @parts {
     every i in 0..j { @parts[i].row < later.row }
   }
@@ -127,6 +128,18 @@ pub fn Outline.new(scheme: Scheme, rows: [Row]) -> Outline fails OutlineError {
 
     prove context.is_inside(scheme, rows, parts, at)
     open.push((at, context))
+  }
+
+  prove every part in parts { encloses(parts, part.series.scope, part.parent) } by {
+    scope_encloses(
+      scheme,
+      rows,
+      parts,
+      part.series.counter,
+      parent_of(rows, part.row),
+      part.series.scope,
+      part.parent,
+    )
   }
 
   Outline { parts, places }

@@ -73,7 +73,7 @@ spec fn outer_of(labeled: Labeled, at: Size) -> Size? {
 // Of the parts that the label of `inner` is built on, the outermost in which `at` is clear.
 spec fn settling_stem(labeled: Labeled, at: Size, inner: Size) -> Size? {
   decreases inner
-  claim if result is some(stem) { stem < inner }
+  claim if result is some(stem) { stem < inner and is_clear(labeled, at, :within(stem)) }
 
   if form_of(labeled, inner) == :plain { return none }
   stem = try (try labeled.outline.parts.get(inner)).series.scope

@@ -13,11 +13,11 @@
 
 import ./counter { Form }
 import ./labels { Labeled, stem_label }
-import ./outline { Part, encloses }
+import ./outline { Part, encloses, enclosing_is_transitive }
 import ./style
 import ./wording { chained, connective, is_one_phrase, last_connective, last_kind, pieces_of }
 
-part citing, reading, phrasing, proofs/citing
+part citing, reading, phrasing, proofs/citing, proofs/homes
 
 pub type References {
   pub readonly labeled: Labeled,
@@ -265,9 +265,17 @@ fn References.find(self, kind: Str, label: Str, search: Search) -> List<Size> {
   counter = @labeled.scheme.counter_of(kind) else return []
   if search is :within(some(scope)) {
     // "section 2.3 of chapter 2" names the section's own scope, and not its home.
-    own = @named(@bases[scope], label)
-      .filter(at => @part(at).kind == kind and @part(at).series.scope == scope)
-    if not own.is_empty() { return own }
+    own = @named_in_scope(kind, label, scope)
+    if not own.is_empty() {
+      prove own.has(own[0])
+      prove every at in 0..@bases.size {
+        if is_called(@labeled, kind.bytes, label.bytes, at) {
+          form_of(@labeled, at) == form_of(@labeled, own[0])
+        }
+      }
+
+      return own
+    }
   }
 
   home = match search {
@@ -275,12 +283,51 @@ fn References.find(self, kind: Str, label: Str, search: Search) -> List<Size> {
     :within(scope) => scope
   }
 
-  at_home = @named(home, label).filter(at => @part(at).kind == kind)
+  at_home = @named_at_home(kind, label, home)
+  prove if not at_home.is_empty() { at_home.has(at_home[0]) }
   if at_home.is_empty() and search is :within(some(outer)) {
-    return @named_around(kind, label, outer).filter(at => @surroundings(at).has(outer))
+    return @named_inside(kind, label, outer)
   }
 
   at_home
+}
+
+// Returns the dotted or dashed parts of a kind that have a label, and whose scope is this part.
+fn References.named_in_scope(self, kind: Str, label: Str, scope: Size) -> List<Size> {
+  require scope < @bases.size
+
+  claim has_no_repeats(result)
+  claim every at: Size {
+    result.has(at)
+      == (is_called(@labeled, kind.bytes, label.bytes, at)
+        and @labeled.outline.parts[at].series.scope == scope
+        and home_of(@labeled, at) != scope)
+  }
+
+  @named_at_home(kind, label, @bases[scope]).filter(at => @part(at).series.scope == scope)
+}
+
+fn References.named_at_home(self, kind: Str, label: Str, home: Size?) -> List<Size> {
+  claim has_no_repeats(result)
+  claim every at: Size {
+    result.has(at)
+      == (is_called(@labeled, kind.bytes, label.bytes, at) and home_of(@labeled, at) == home)
+  }
+
+  @named(home, label).filter(at => @part(at).kind == kind)
+}
+
+// Returns the parts of a kind that have a short label, and that may be said to be "of" a part.
+fn References.named_inside(self, kind: Str, label: Str, outer: Size) -> List<Size> {
+  require outer < @bases.size
+
+  claim has_no_repeats(result)
+  claim every at: Size {
+    result.has(at)
+      == (is_called(@labeled, kind.bytes, label.bytes, at) and may_follow_of(@labeled, outer, at))
+  }
+
+  @named_around(kind, label, outer).filter(at => @surroundings(at).has(outer))
 }
 
 // Returns the parts of a kind that have a short label, and whose home is at or around a part.
@@ -298,9 +345,19 @@ fn References.named_around(self, kind: Str, label: Str, inner: Size) -> List<Siz
   var found = List<Size>(), place: Size? = inner
   loop {
     decreases (place else -1) + 1
+    invariant (place else -1) < @bases.size and has_no_repeats(found)
+    invariant every at in found { (home_of(@labeled, at) else -1) > (place else -1) }
+    invariant every at: Size {
+      (is_called(@labeled, kind.bytes, label.bytes, at)
+          and encloses(@labeled.outline.parts, home_of(@labeled, at), inner))
+        == (found.has(at)
+          or (is_called(@labeled, kind.bytes, label.bytes, at)
+            and encloses(@labeled.outline.parts, home_of(@labeled, at), place)))
+    }
 
     home = @nearest_home(counter, place)
-    found.extend(@named(home, label).filter(at => @part(at).kind == kind))
+    proof no_home_is_skipped(@labeled, counter, place)
+    found.extend(@named_at_home(kind, label, home))
     place = @part(home else return found).parent
   }
 }
@@ -312,9 +369,17 @@ fn References.surroundings(self, at: Size) -> List<Size> {
   claim every outer: Size { result.has(outer) == may_follow_of(@labeled, outer, at) }
 
   home = @home(at)
+  proof home_encloses(@labeled, at)
   var found = List<Size>(), place = @part(at).parent
   while place is some(outer) {
     decreases (place else -1) + 1
+    invariant (place else -1) < at and encloses(@labeled.outline.parts, home, place)
+    invariant every other: Size {
+      may_follow_of(@labeled, other, at)
+        == (found.has(other)
+          or (encloses(@labeled.outline.parts, other, place)
+            and encloses(@labeled.outline.parts, home, other)))
+    }
 
     found.push(outer)
     if outer == home { break }

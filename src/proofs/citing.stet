@@ -92,11 +92,19 @@ proof fn label_reads_back(labeled: Labeled, at: Size, here: Size?, search: Searc
   }
 }
 
-// Where its home isn't enough to tell a part from the others, its own scope is.
 proof fn outer_is_enough(labeled: Labeled, at: Size) {
   require at < labeled.labels.size
 
   claim is_clear(labeled, at, :within(outer_of(labeled, at)))
+
+  scope_is_enough(labeled, at)
+}
+
+// Where its home isn't enough to tell a part from the others, its own scope is.
+proof fn scope_is_enough(labeled: Labeled, at: Size) {
+  require at < labeled.labels.size
+
+  claim is_clear(labeled, at, :within(labeled.outline.parts[at].series.scope))
 
   part = labeled.outline.parts[at]
   search: Search = :within(part.series.scope)

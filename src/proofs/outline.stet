@@ -93,3 +93,48 @@ proof fn ordinal_follows(scheme: Scheme, rows: [Row], last: Int, at: Int) {
 
   prove range_list(0, at)[last] == last
 }
+
+// A counter's scope at a row is at or around the nearest part there.
+proof fn scope_encloses(
+  scheme: Scheme,
+  rows: [Row],
+  parts: [Part],
+  counter: Size,
+  row: Int?,
+  scope: Size?,
+  nearest: Size?,
+) {
+  require counter < scheme.counters.size
+  require every at, part in parts {
+    is_right(scheme, rows, parts, part) and (part.parent else -1) < at
+  }
+
+  require every j, later in parts {
+    every i in 0..j { parts[i].row < later.row }
+  }
+
+  require is_same_place(parts, scope, nearest_restart(scheme.counters[counter], rows, row))
+  require is_same_place(parts, nearest, nearest_numbered(scheme, rows, row))
+  decreases (row else -1) + 1
+
+  claim encloses(parts, scope, nearest)
+
+  at = row else return
+  if not 0 <= at < rows.size { return }
+  if scheme.counter_of(rows[at].kind) is none {
+    scope_encloses(scheme, rows, parts, counter, parent_of(rows, at), scope, nearest)
+  } else if nearest is some(part) and not scheme.counters[counter].restarts_in.has(rows[at].kind) {
+    scope_encloses(scheme, rows, parts, counter, parent_of(rows, at), scope, parts[part].parent)
+  }
+}
+
+pub proof fn enclosing_is_transitive(parts: [Part], outer: Size?, middle: Size?, inner: Size?) {
+  require encloses(parts, outer, middle), encloses(parts, middle, inner)
+  decreases (inner else -1) + 1
+
+  claim encloses(parts, outer, inner)
+
+  if middle is not none and middle != inner and inner is some(at) {
+    enclosing_is_transitive(parts, outer, middle, parts[at].parent)
+  }
+}
