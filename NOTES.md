@@ -32,8 +32,8 @@
 - A reference is refused if any of its phrases has two meanings, even if an inner phrase fits only one of them.
 - "this" names only a numbered node, and can't be followed by "of".
 - In "X of Y", Y may be any numbered node around X, as far out as the scope that X's label starts in. That's X's own scope if its label is plain or bracketed, and the scope of its first number if it's dotted or dashed. In a label such as 3(1)(a), X is the first part.
-- Of the nodes in Y with X's kind and label, those whose scope is Y come first, then those whose label starts in Y, and then the others. Only the first of these groups that has any counts, and several in it are ambiguous. So "section 2.3 of chapter 2" means the chapter's own section, even if a deeper one has that label too.
+- Of the nodes that fit, and have X's kind and label, those whose scope is Y come first, then those whose label starts in Y, and then the others. Only the first of these groups that has any counts, and several in it are ambiguous. So "section 2.3 of chapter 2" means the chapter's own section, even if a deeper one has that label too.
 - "of" the document finds only a label that starts in the document.
-- Where a label needs an "of", `cite` names the scope that it starts in. If that wouldn't settle a dotted or dashed label, it names the outermost of the nodes that the label is built on which does, and words that node as any other. It never names a Part that clauses run on through.
+- Where a label needs an "of", `cite` names the scope that it starts in. If that wouldn't settle a dotted or dashed label, it names the outermost of the nodes that the label is built on which does, and words that node as any other. It never adds a Part that the reader can do without.
 - A reference needn't be the shortest of all.
 - A numbered kind can't contain the word "of" or "this", and the document's name, or what follows its last "of", can't be a numbered kind and one more word, such as "Schedule 1", or "this" and such a kind. So the kind "Statement of Work" is refused, and so is the name "Rule Book" where Rule is a numbered kind.

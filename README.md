@@ -96,8 +96,9 @@ The claims are on the public calls, in numbering.stet. The rules that they name 
 - With nothing frozen, each series and scope counts 1, 2, 3, with no gaps and no suffixes.
 - If numbering succeeds, every frozen label is its node's label. So frozen labels that are out of order are never accepted.
 - Frozen labels are accepted whenever they keep those rules, together with the labels that they're built on. The rules take what a number is from the code, in src/number.stet, so a whole number has to fit in an Int. There's always room. After any insertions that leave the old nodes their kinds, scopes and order, all or some of an edition's labels can be frozen (proved.stet).
-- `cite` words a reference to any numbered node from any node, or from outside, and `resolve` takes it back to its target from there. The wording ends at the first phrase whose label is clear to its reader, and skips the scopes that a dotted or dashed label names unless they're needed.
+- `cite` words a reference to any numbered node from any node, or from outside, and `resolve` takes it back to its target from there. The wording ends at the first phrase whose label is clear to its reader, and each "of" names the scope that the label starts in, or else the outermost node that the label is built on which settles it.
 - `resolve` returns what a reader would find by trying src/reading.stet's rules on every node. It fails if any phrase, inner or outer, has no meaning or several.
+- In "X of Y", the node that X is taken to mean is inside Y. So naming the wrong Part never finds the clause.
 - `of_rows`, `labels`, `short_label`, `cite` and `resolve` never panic, unless memory runs out.
 - `Numbering` on a tree gives just what `of_rows` gives for that tree's nodes in reading order, each at its depth. That's proved for a plain tree of records, and not for your own type's `id`, `kind` and `children`.
 
@@ -105,10 +106,11 @@ The claims are on the public calls, in numbering.stet. The rules that they name 
 - That a new node among frozen ones takes the next whole number if it's free, and otherwise a suffix.
 - That a `FrozenError` names frozen labels which are refused by themselves, and gives `earlier` and `later` in reading order.
 - That no phrase of a reference can be left out without changing or blurring the one before it. A reference isn't always the shortest one that would do.
+- That a reference whose every "of" names a node's scope, or the scope that its label starts in, never loses its meaning to another node inside Y. So published wordings stay good.
 
 **Only tested with examples:**
 - That `Scheme` accepts a good scheme, and that a suffix may use every letter. It's proved that a scheme which it accepts has the counters that it was given.
 - Which suffix a new node gets.
 - Which case a failure is, apart from those of `resolve`, and its sentence and other details.
 
-test/large.stet runs wide, crowded and deep documents of 100,000 nodes or more, in about a second altogether. Numbering takes time in proportion to the nodes and their labels. A new label may be as long as the frozen ones beside it, plus a few letters. A reference takes up to its target's depth times the depth at which it stands.
+test/large.stet runs wide, crowded and deep documents of 100,000 nodes or more, and dotted labels 2,000 deep, in about a second altogether. Numbering takes time in proportion to the nodes and their labels. A new label may be as long as the frozen ones beside it, plus a few letters. A reference takes up to its target's depth times that depth or the one at which it stands, and longer if many nodes of its kind have the same label.

@@ -43,6 +43,18 @@ spec fn phrase_meaning(labeled: Labeled, phrase: [u8], search: Search) -> Meanin
   if last == first { :one(first) } else { :several }
 }
 
+// Naming the wrong Part never finds anything, since what's read after an "of" lies inside it.
+pub proof fn of_means_inside(labeled: Labeled, phrase: [u8], outer: Size) {
+  claim if phrase_meaning(labeled, phrase, :within(outer)) is :one(at) {
+    at != outer and encloses(labeled.outline.parts, outer, at)
+  }
+
+  if phrase_meaning(labeled, phrase, :within(outer)) is :one(at)
+      and phrase.find_last(' ') is some(space) {
+    leads_inside(labeled, phrase[..space], pieces_of(phrase[space + 1..]), outer, at)
+  }
+}
+
 spec fn could_mean(labeled: Labeled, phrase: [u8], search: Search, at: Int) -> Bool {
   claim if result { 0 <= at < labeled.labels.size }
 

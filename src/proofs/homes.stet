@@ -55,3 +55,16 @@ proof fn stem_settles(labeled: Labeled, at: Size, stem: Size) {
     home_encloses(labeled, rival)
   }
 }
+
+proof fn leads_inside(labeled: Labeled, kind: [u8], labels: [[u8]], outer: Size, at: Size) {
+  require leads_to(labeled, kind, labels, :within(outer), at)
+  decreases labels.size
+
+  claim at != outer and encloses(labeled.outline.parts, outer, at)
+
+  home_encloses(labeled, at)
+  if labels.size > 1 and home_of(labeled, at) is some(home) {
+    leads_inside(labeled, kind, labels[..labels.size - 1], outer, home)
+    enclosing_is_transitive(labeled.outline.parts, outer, home, at)
+  }
+}
