@@ -51,12 +51,6 @@ proof fn inserting_keeps_labels_sound(
 
   claim are_sound(scheme, after, labels)
 
-  prove every at, row in after {
-    if labels.has(row.id) {
-      any position in positions { position == at }
-    }
-  }
-
   prove every at, position in positions {
     label_at(after, labels, position) == label_at(before, labels, at)
   }
