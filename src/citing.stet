@@ -75,7 +75,12 @@ fn References.outer(self, at: Size) -> Size? {
   label = @labeled.short_label(at)
   if @is_only(at, label, :within(@home(at))) { return @home(at) }
 
-  // Looking the label up in each of those parts would take their number times as long.
+  // A part's own scope always settles it, and is often all that its label is built on.
+  proof scope_is_enough(@labeled, at)
+  scope = try @part(at).series.scope
+  if @part(scope).stem(@labeled.scheme) is none { return scope }
+
+  // Its rivals are found once, which is far quicker than looking it up in each of those parts.
   var in_doubt = Set<Size>()
   alike = @named_around(@part(at).kind, label, at)
   for done, rival in alike {
@@ -87,13 +92,10 @@ fn References.outer(self, at: Size) -> Size? {
     if rival != at { in_doubt.extend(@surroundings(rival)) }
   }
 
-  // A part's own scope always settles it.
-  proof scope_is_enough(@labeled, at)
-  var outer = try @part(at).series.scope, inner = outer
+  var outer = scope, inner = scope
   while @part(inner).stem(@labeled.scheme) is some(stem) {
     decreases inner
-    invariant inner < at
-    invariant (@part(at).series.scope else -1) >= inner
+    invariant inner <= scope
     invariant encloses(@labeled.outline.parts, inner, @part(at).parent)
     invariant base_of(@labeled, inner) == home_of(@labeled, at)
     invariant settling_stem(@labeled, at, at) == (settling_stem(@labeled, at, inner) else outer)

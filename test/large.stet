@@ -82,6 +82,25 @@ fn alike() {
   confirm("every scope in turn", numbers.resolve(reference) == "chapter {run}")
 }
 
+// Each Book has two sections 1.1, and the next Book is inside the second.
+fn books() {
+  library = Scheme([
+    Counter { kinds: ["Book"], restarts_in: ["section"] },
+    Counter { kinds: ["chapter"], restarts_in: ["Book"] },
+    Counter { kinds: ["appendix"], restarts_in: ["Book"] },
+    Counter { kinds: ["section"], form: :dotted, restarts_in: ["chapter", "appendix"] },
+  ])
+
+  book = [("Book", 0), ("chapter", 1), ("section", 2), ("appendix", 1), ("section", 2)]
+  rows = List.filled_by(size, n => {
+    (kind, depth) = book[n % book.size]
+    Row { id: "{n}", kind, depth: n / book.size * 3 + depth }
+  })
+
+  reference = Numbering.of_rows(library, rows).cite("{size - 1}")
+  confirm("the deepest Book", reference.count("section 1.1 of appendix 1") == size / book.size)
+}
+
 // Each clause is named with the Part that it's in.
 fn in_parts() {
   contract = Scheme([Counter { kinds: ["Part"] }, Counter { kinds: ["clause"] }])
@@ -100,5 +119,6 @@ fn main() {
   crowded()
   deep()
   alike()
+  books()
   in_parts()
 }
