@@ -2,6 +2,7 @@
 
 ## Open questions about the spec
 - **May the brackets of a label choose between two nodes that fit its first part?** We say yes, wherever the phrase is read. If chapter 1 holds two sections 1.1.1 and only one has a step (2), "section 1.1.1(2) of chapter 1" means that step. The alternative is to call it ambiguous. `cite` never relies on this.
+- **Is a phrase spare if the reference would reach its target without it, but only by luck?** We say no. `cite` keeps a phrase if the one before it would otherwise name another node, or would need its brackets to choose between two. So it says "section 1.1(2) of chapter 1" if an appendix has a section 1.1 too, even one with no step (2). The alternative is to try each shorter wording, which would change some that are given today.
 
 ## Rules that must always hold
 1. No two nodes in one series and scope share a label.

@@ -106,7 +106,7 @@ The claims are on the public calls, in numbering.stet. The rules that they name 
 - That a new node among frozen ones takes the next whole number if it's free, and otherwise a suffix.
 - That a `FrozenError` names frozen labels which are refused by themselves, and gives `earlier` and `later` in reading order.
 - That no phrase of a reference can be left out without changing or blurring the one before it. A reference isn't always the shortest one that would do.
-- That a reference whose every "of" names a node's scope, or the scope that its label starts in, never loses its meaning to another node inside Y. So published wordings stay good.
+- That published wordings stay good. A reference that resolves when "of" may name only a node's scope, or the scope that its label starts in, resolves to that same node.
 
 **Only tested with examples:**
 - That `Scheme` accepts a good scheme, and that a suffix may use every letter. It's proved that a scheme which it accepts has the counters that it was given.
