@@ -86,7 +86,7 @@ In "X of Y", Y may be any numbered node around X, as far out as the scope that X
 - A numbered kind can't contain the word "of" or "this", so "Statement of Work" is refused. The document's name can't look like a reference, so "Rule Book" is refused where Rule is a numbered kind. "the Rule Book" is fine.
 
 ## What's proved and what's tested
-The claims are on the public calls, in numbering.stet. The rules that they name are in src/rows.stet for scopes and labels, src/spelling.stet for numerals, src/reading.stet for what a reference means, and src/phrasing.stet for how one is worded.
+The claims are on the public calls, in numbering.stet and src/scheme.stet. The rules that they name are in src/rows.stet for scopes and labels, src/spelling.stet for numerals, src/reading.stet for what a reference means, and src/phrasing.stet for how one is worded.
 
 **Proved,** for every scheme, list of rows and set of frozen labels:
 - A scheme is never accepted if its document's name or a numbered kind is blank.
@@ -98,7 +98,7 @@ The claims are on the public calls, in numbering.stet. The rules that they name 
 - Frozen labels are accepted whenever they keep those rules, together with the labels that they're built on. The rules take what a number is from the code, in src/number.stet, so a whole number has to fit in an Int. There's always room. After any insertions that leave the old nodes their kinds, scopes and order, all or some of an edition's labels can be frozen (proved.stet).
 - `cite` words a reference to any numbered node from any node, or from outside, and `resolve` takes it back to its target from there. The wording ends at the first phrase whose label is clear to its reader, and each "of" names the scope that the label starts in, or else the outermost node that the label is built on which settles it.
 - `resolve` returns what a reader would find by trying src/reading.stet's rules on every node. It fails if any phrase, inner or outer, has no meaning or several.
-- In "X of Y", the node that X is taken to mean is inside Y. So naming the wrong Part never finds the clause.
+- In "X of Y", the node that X is taken to mean is inside Y. So naming the wrong Part never finds the clause (src/reading.stet).
 - `of_rows`, `labels`, `short_label`, `cite` and `resolve` never panic, unless memory runs out.
 - `Numbering` on a tree gives just what `of_rows` gives for that tree's nodes in reading order, each at its depth. That's proved for a plain tree of records, and not for your own type's `id`, `kind` and `children`.
 
