@@ -1,8 +1,9 @@
 # Notes
 
 ## Open questions about the spec
-- **May the brackets of a label choose between two nodes that fit its first part?** We say yes, wherever the phrase is read. If chapter 1 holds two sections 1.1.1 and only one has a step (2), "section 1.1.1(2) of chapter 1" means that step. The alternative is to call it ambiguous. `cite` never relies on this.
-- **Is a phrase spare if the reference would reach its target without it, but only by luck?** We say no. `cite` keeps a phrase if the one before it would otherwise name another node, or would need its brackets to choose between two. So it says "section 1.1(2) of chapter 1" if an appendix has a section 1.1 too, even one with no step (2). The alternative is to try each shorter wording, which would change some that are given today.
+- **What if a text is both a single reference and a list?** That takes odd names, such as the kinds "clause" and "clauses 1 and". The ticket says both that a reference which resolves today gives just that node, and that a list with two readings is refused. We let the single reference win, so that published wordings stay good. `resolve_all` gives that node, and `cite_all` refuses to word the list. The alternative is for `resolve_all` to refuse it too.
+- **Does a node of the same counter in another scope break a range?** We say no. Sections 1.1, 1.2 and 1.3 are "sections 1.1 to 1.3" even if there's a section 1.1.1, which that range doesn't cover. The alternative is to list them one by one.
+- **May "paragraph (a) of this clause" begin a range?** We say yes, since it has a label to put "to" after. Only a target that's itself called "this paragraph" can't.
 
 ## Rules that must always hold
 1. No two nodes in one series and scope share a label.
@@ -15,6 +16,9 @@
 8. No two nodes share an id, whether or not they're numbered.
 9. No reference prints a blank name. A scheme is refused if its document's name or a numbered kind is empty or all white space, and the failure says which.
 10. Published wordings stay good. A reference that resolves when each "of" may name only a node's scope, or the scope that its label starts in, resolves to that same node.
+11. A worded list reads back, from where it stands, as exactly its targets. A range never takes in a node that wasn't asked for.
+12. Lists change no label and no single reference. `resolve_all` gives just the node that `resolve` finds, if it finds one.
+13. A plural names one kind. A scheme is refused if a plural is blank, has the word "of" or "this", is given for a kind that isn't numbered, or equals another numbered kind or its plural.
 
 ## Other rules
 - A node whose kind the scheme doesn't list is refused, and so is a kind that's listed twice.
@@ -31,10 +35,15 @@
 - Frozen labels keep labels, and not wordings. A reference is worded afresh for each edition.
 - References are in English, and `resolve` wants their exact case and spacing. A label such as 4(2)(b) goes with the kind of its first part, so it's "clause 4(2)(b)" and not "paragraph 4(2)(b)".
 - A reference is refused if any of its phrases has two meanings, even if an inner phrase fits only one of them.
+- The brackets of a label may choose between two nodes that fit its first part. If chapter 1 holds two sections 1.1.1 and only one has a step (2), "section 1.1.1(2) of chapter 1" means that step. `cite` never relies on this.
 - "this" names only a numbered node, and can't be followed by "of".
 - In "X of Y", Y may be any numbered node around X, as far out as the scope that X's label starts in. That's X's own scope if its label is plain or bracketed, and the scope of its first number if it's dotted or dashed. In a label such as 3(1)(a), X is the first part.
 - Of the nodes that fit, and have X's kind and label, those whose scope is Y come first, then those whose label starts in Y, and then the others. Only the first of these groups that has any counts, and several in it are ambiguous. So "section 2.3 of chapter 2" means the chapter's own section, even if a deeper one has that label too.
 - "of" the document finds only a label that starts in the document.
 - Where a label needs an "of", `cite` names the scope that it starts in. If that wouldn't settle a dotted or dashed label, it names the outermost of the nodes that the label is built on which does, and words that node as any other. It never adds a Part that the reader can do without.
-- A reference needn't be the shortest of all.
+- A reference needn't be the shortest of all. `cite` keeps a phrase if the one before it would otherwise name another node, or would need its brackets to choose between two. So it says "section 1.1(2) of chapter 1" if an appendix has a section 1.1 too, even one with no step (2).
 - A numbered kind can't contain the word "of" or "this", and the document's name, or what follows its last "of", can't be a numbered kind and one more word, such as "Schedule 1", or "this" and such a kind. So the kind "Statement of Work" is refused, and so is the name "Rule Book" where Rule is a numbered kind.
+- The rules for plurals cover those that are made by adding "s". So a scheme that numbers both "note" and "notes" is refused, unless it gives "note" another plural.
+- In a list, the kind after "this" or "of" is singular.
+- A way of dividing a list counts as a reading only if each of its items has a meaning. Two such readings are ambiguous, even if they come to the same nodes.
+- A list's failure quotes the first item that has no meaning, or else the first that has several. It's written out with its group's kind and "of" part, as in "clause 10 of Schedule 1". Words that aren't an item at all come before either, and are quoted as they stand.
