@@ -7,6 +7,9 @@ pub type Scheme {
   pub readonly counters: List<Counter>,
   pub readonly document: Text,
 
+  // The plural of each numbered kind.
+  pub readonly plurals: Map<Text, Text>,
+
   // The position of each kind's counter, or none for a kind that isn't numbered.
   kinds: Map<Text, Size?>,
 }
@@ -40,6 +43,9 @@ pub type SchemeError =
   | ambiguous_name(Text)
   | blank_document
   | blank_kind
+  | blank_plural(kind: Text)
+  | unnumbered_plural(kind: Text)
+  | shared_plural(kind: Text, other: Text)
 
 SchemeError is Shown {
   fn text(self) -> Text {
@@ -50,16 +56,21 @@ SchemeError is Shown {
       :ambiguous_name(name) => "references that use the name \"{name}\" could be misread"
       :blank_document => "the document's name is blank, but references have to print it"
       :blank_kind => "a numbered kind is blank, but references have to print it"
+      :blank_plural(kind) => "the plural of \"{kind}\" is blank, but references have to print it"
+      :unnumbered_plural(kind) => "\"{kind}\" is given a plural, but isn't a numbered kind"
+      :shared_plural(kind, other) => "the plural of \"{kind}\" would also name the kind \"{other}\""
     }
   }
 }
 
 // Kinds that have no counter are listed too, so that a misspelled kind isn't silently left without
 // a label. `document` is what references call the whole, as in "clause 3 of this Agreement".
+// `plurals` has the plural of each kind that doesn't just add "s".
 pub fn Scheme.new(
   take counters: List<Counter>,
   unnumbered: [Text] = [],
   document: Str = "this document",
+  plurals: Map<Text, Text> = Map(),
 ) -> Scheme fails SchemeError {
   claim if succeeds {
     result.counters == old counters and result.document == document
@@ -108,7 +119,29 @@ pub fn Scheme.new(
     }
   }
 
-  Scheme { counters, document, kinds }
+  Scheme { counters, document, plurals: all_plurals(kinds, plurals), kinds }
+}
+
+// Returns the plural of each numbered kind. One that's made by adding "s" is checked like the rest.
+fn all_plurals(kinds: Map<Text, Size?>, given: Map<Text, Text>) -> Map<Text, Text>
+    fails SchemeError {
+  for kind, _ in given {
+    if not is_numbered(kinds, kind) { fail :unnumbered_plural(kind) }
+  }
+
+  var plurals = Map<Text, Text>(), singulars = Map<Text, Text>()
+  for kind, counter in kinds {
+    if counter is none { continue }
+    plural = given.get(kind) else kind + "s"
+    if plural.is_blank() { fail :blank_plural(kind) }
+    if not wording.is_citable(plural) { fail :ambiguous_name(plural) }
+    if plural != kind and is_numbered(kinds, plural) { fail :shared_plural(kind, plural) }
+    if singulars.get(plural) is some(other) { fail :shared_plural(kind, other) }
+    plurals[kind] = plural
+    singulars[plural] = kind
+  }
+
+  plurals
 }
 
 fn declare(edit kinds: Map<Text, Size?>, kind: Str, counter: Size?) fails SchemeError {

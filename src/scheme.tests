@@ -43,3 +43,39 @@ test "an unnumbered kind may be blank" {
   kind = each("", " ")
   expect Scheme([Counter { kinds: ["clause"] }], [kind]).knows(kind)
 }
+
+fn manual_with(plurals: [(Text, Text)]) -> Scheme {
+  counters = [Counter { kinds: ["chapter"] }, Counter { kinds: ["appendix"] }]
+  Scheme(counters, ["text"], plurals: Map.of_pairs(plurals))
+}
+
+test "a plural adds \"s\", unless the scheme gives another" {
+  plural = each("appendices", "appendix", "text", "notes, tables and so on")
+  expect manual_with([("appendix", plural)]).plurals
+    == Map.of_pairs([("chapter", "chapters"), ("appendix", plural)])
+}
+
+test "a plural can't be blank, or have the word \"of\" or \"this\"" {
+  expect manual_with([("appendix", each("", " ", "\u{a0}"))]) fails :blank_plural("appendix")
+  expect manual_with([("appendix", each("tables of data", "this"))]) fails :ambiguous_name(_)
+}
+
+test "only a numbered kind is given a plural" {
+  expect manual_with([(each("text", "misspelled"), "others")]) fails :unnumbered_plural(_)
+}
+
+test "a plural can't be another numbered kind, or its plural" {
+  expect manual_with([("appendix", each("chapter", "chapters"))]) fails :shared_plural(
+    "appendix",
+    "chapter",
+  )
+  expect manual_with([("chapter", "parts"), ("appendix", "parts")]) fails :shared_plural(_, _)
+  expect manual_with([("chapter", "parts"), ("appendix", "chapters")]).plurals.size == 2
+}
+
+test "a plural that adds \"s\" keeps the same rules" {
+  notes = [Counter { kinds: ["note", "notes"] }]
+  expect Scheme(notes) fails :shared_plural("note", "notes")
+  expect Scheme(notes, plurals: Map.of_pairs([("note", "note")])).plurals["notes"] == "notess"
+  expect Scheme([Counter { kinds: ["thi"] }]) fails :ambiguous_name("this")
+}

@@ -10,6 +10,12 @@ test "a scheme's failures print as sentences" {
   expect "{SchemeError.blank_document}"
     == "the document's name is blank, but references have to print it"
   expect "{SchemeError.blank_kind}" == "a numbered kind is blank, but references have to print it"
+  expect "{SchemeError.blank_plural("item")}"
+    == `the plural of "item" is blank, but references have to print it`
+  expect "{SchemeError.unnumbered_plural("list")}"
+    == `"list" is given a plural, but isn't a numbered kind`
+  expect "{SchemeError.shared_plural("note", "notes")}"
+    == `the plural of "note" would also name the kind "notes"`
 }
 
 test "a document's failures name the nodes at fault" {
