@@ -1,0 +1,190 @@
+// The grammar of a list, such as "clause 4, and clauses 1 to 3 and 5 of Schedule 1".
+//
+// A list is a row of groups. Names may hold "and", "or", "to" and commas, and labels in letters may
+// spell those words too. So a list isn't split at them. It's matched against the scheme's names, in
+// every way that fits.
+
+import ./scheme { Scheme }
+import ./wording { connective }
+
+// A label, or the two ends of a range.
+pub data Item { first: Text, last: Text? = none }
+
+// The kind is singular, however it's written. `outer` is what follows "of".
+pub type Group = this(kind: Text) | labeled(kind: Text, items: List<Item>, outer: Text?)
+
+// A group in a text, and where the one after it starts, unless it ends the text.
+pub data Stretch { group: Group, start: Size, next: Size? }
+
+// Words that are no item at all, whatever the document holds.
+pub data Unreadable { words: Text }
+
+const range_word = " to "
+const joiners: List<Text> = [", ", " and ", " or ", ", and ", ", or "]
+
+// An item that ends at `end`, and the position of the link that holds the item before it.
+type Link { item: Item, end: Size, previous: Size? }
+
+// A group that may yet lead nowhere. Most do, so they share their items, as chains of links.
+type Draft { kind: Str, last_link: Size?, outer: Str?, start: Size, next: Size? }
+
+// Returns each group that's part of some way to divide the whole text, in the order of their
+// starts. With ordinary names, there's only one way.
+pub fn divide(scheme: Scheme, text: Str) -> List<Stretch> fails Unreadable {
+  var links = List<Link>(), drafts = List<Draft>(), starts = Set<Size>.of([0]), furthest = 0
+  for start in 0..text.size {
+    if not starts.has(start) { continue }
+    furthest = start
+    for draft in drafts_at(scheme, text, start, edit links) {
+      if draft.next is some(next) { starts.add(next) }
+      drafts.push(draft)
+    }
+  }
+
+  var stretches = List<Stretch>(), good_starts = Set<Size>()
+  for draft in reverse drafts {
+    if draft.next is some(next) and not good_starts.has(next) { continue }
+    good_starts.add(draft.start)
+    stretches.push(Stretch { group: draft.group(links), start: draft.start, next: draft.next })
+  }
+
+  if stretches.is_empty() { fail Unreadable { words: first_item(text[furthest..]) } }
+  stretches.reverse()
+  stretches
+}
+
+// Returns each group that could start here.
+fn drafts_at(scheme: Scheme, text: Str, start: Size, edit links: List<Link>) -> List<Draft> {
+  from scheme, text
+
+  var drafts = List<Draft>()
+  for kind, plural in scheme.plurals {
+    if after(text, start, ["this ", kind]) is some(end) {
+      for next in sequels(text, end) {
+        drafts.push(Draft { kind, last_link: none, outer: none, start, next })
+      }
+    }
+
+    known = links.size
+    if after(text, start, [kind, " "]) is some(at) { link_items(text, at, edit links) }
+    if plural != kind and after(text, start, [plural, " "]) is some(at) {
+      link_items(text, at, edit links)
+    }
+
+    for last_link in known..links.size {
+      for (outer, end) in endings(scheme, text, links[last_link].end) {
+        for next in sequels(text, end) {
+          drafts.push(Draft { kind, last_link, outer, start, next })
+        }
+      }
+    }
+  }
+
+  drafts
+}
+
+// Adds a link for each item that could be in a group whose first label starts here. The chain forks
+// at ", and", since that "and" might be a label.
+fn link_items(text: Str, start: Size, edit links: List<Link>) {
+  var expected = Map<Size, Size?>.of_pairs([(start, none)])
+  for at in start..text.size {
+    if expected.is_empty() { return }
+    previous = expected.swap_remove(at) else continue
+    (item, end) = item_at(text, at) else continue
+    for next in after_joiners(text, end) { expected[next] = links.size }
+    links.push(Link { item, end, previous })
+  }
+}
+
+// Returns the item that starts here, and where it ends.
+fn item_at(text: Str, start: Size) -> (Item, Size)? {
+  (first, end) = try label_at(text, start)
+  at = after(text, end, [range_word]) else return (Item { first }, end)
+  (last, last_end) = try label_at(text, at)
+  (Item { first, last }, last_end)
+}
+
+// No label has a space or a comma in it.
+fn label_at(text: Str, start: Size) -> (Str, Size)? {
+  rest = try text.slice(start, text.size)
+  size = rest.bytes.find_where(byte => byte is ' ' | ',') else rest.size
+  if size == 0 { none } else { (rest[..size], start + size) }
+}
+
+// Returns each way for a group to end after its items: its "of" part, if any, and where that stops.
+fn endings(scheme: Scheme, text: Str, items_end: Size) -> List<(Str?, Size)> {
+  from text
+
+  var found: List<(Str?, Size)> = [(none, items_end)]
+  start = after(text, items_end, [connective]) else return found
+  var expected = Set<Size>.of([start]), ends = Set<Size>()
+  for at in start..text.size {
+    if expected.is_empty() { break }
+    if not expected.swap_remove(at) { continue }
+    for end in phrase_ends(scheme, text, at) {
+      ends.add(end)
+      if after(text, end, [connective]) is some(next) { expected.add(next) }
+    }
+  }
+
+  for end in ends {
+    if text.slice(start, end) is some(outer) { found.push((outer, end)) }
+  }
+
+  found
+}
+
+// Returns where each phrase that could follow "of" here would end.
+fn phrase_ends(scheme: Scheme, text: Str, start: Size) -> List<Size> {
+  var ends = List<Size>()
+  if after(text, start, [scheme.document]) is some(end) { ends.push(end) }
+  for kind, _ in scheme.plurals {
+    if after(text, start, ["this ", kind]) is some(end) { ends.push(end) }
+    if after(text, start, [kind, " "]) is some(at) and label_at(text, at) is some((_, end)) {
+      ends.push(end)
+    }
+  }
+
+  ends
+}
+
+// Returns where the next group could start, after one that ends here. None is the end of the text.
+fn sequels(text: Str, end: Size) -> List<Size?> {
+  if end == text.size { [none] } else { after_joiners(text, end).map(next => some(next)) }
+}
+
+fn after_joiners(text: Str, at: Size) -> List<Size> {
+  joiners.filter_map(joiner => after(text, at, [joiner]))
+}
+
+// Returns where these words end, if the text has them here.
+fn after(text: Str, start: Size, words: [Str]) -> Size? {
+  var at = start
+  for word in words {
+    if not (try text.bytes.slice(at, text.size)).starts_with(word) { return none }
+    at += word.size
+  }
+
+  at
+}
+
+// Returns what comes before the first joiner that joins anything, or else the whole text.
+fn first_item(text: Str) -> Str {
+  for at in 1..text.size {
+    if after_joiners(text, at).any(next => next < text.size) { return text.first_bytes(at) }
+  }
+
+  text
+}
+
+fn Draft.group(self, links: [Link]) -> Group {
+  if @last_link is none { return :this(@kind) }
+  var items = List<Item>(), place = @last_link
+  while place is some(at) {
+    items.push(links[at].item)
+    place = links[at].previous
+  }
+
+  items.reverse()
+  :labeled(@kind, items, @outer)
+}
