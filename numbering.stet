@@ -192,4 +192,11 @@ pub fn Numbering.resolve(self, reference: Str, from: Str? = none) -> Text fails 
   @references.resolve(reference, from)
 }
 
+// Returns the ids of the nodes that a list such as "clauses 2, 4 to 6 and 9" means, in reading
+// order and each once. If an item has no meaning or several, the failure quotes that item.
+pub fn Numbering.resolve_all(self, reference: Str, from: Str? = none) -> List<Text>
+    fails ReferenceError {
+  @references.resolve_all(reference, from)
+}
+
 fn Numbering.labeled(self) -> read Labeled { @references.labeled }

@@ -22,6 +22,17 @@ pub data Unreadable { words: Text }
 const range_word = " to "
 const joiners: List<Text> = [", ", " and ", " or ", ", and ", ", or "]
 
+fn Item.text(self) -> Text {
+  if @last is some(last) { "{@first}{range_word}{last}" } else { @first }
+}
+
+// Returns the item as it would be written alone, with its group's kind and "of" part.
+pub fn Item.alone(self, kind: Str, outer: Text?) -> Text { with_outer("{kind} {@text()}", outer) }
+
+fn with_outer(phrase: Str, outer: Text?) -> Text {
+  if outer is some(chain) { "{phrase}{connective}{chain}" } else { phrase }
+}
+
 // An item that ends at `end`, and the position of the link that holds the item before it.
 type Link { item: Item, end: Size, previous: Size? }
 

@@ -13,11 +13,13 @@
 
 import ./counter { Form }
 import ./labels { Labeled, stem_label }
+import ./list_wording { Group, Item, Stretch }
 import ./outline { Part, encloses, enclosing_is_transitive }
+import ./series { Series }
 import ./style
 import ./wording { chained, connective, is_one_phrase, last_connective, last_kind, pieces_of }
 
-part citing, reading, phrasing, proofs/citing, proofs/homes
+part citing, reading, phrasing, ranges, list_reading, proofs/citing, proofs/homes
 
 pub type References {
   pub readonly labeled: Labeled,
@@ -28,6 +30,9 @@ pub type References {
   // The parts by their home and short label, and each home with the counters that it's home to.
   by_name: Map<(Size?, Text), List<Size>>,
   homes: Set<(Size?, Size)>,
+
+  // For each part, the next one in its series and scope.
+  successors: List<Size?>,
 }
   claim @bases.size == @labeled.labels.size
     and every at, base in @bases { base == base_of(@labeled, at) }
@@ -79,7 +84,8 @@ pub fn References.new(take labeled: Labeled) -> References {
     homes.add((home, part.series.counter))
   }
 
-  References { labeled, bases, by_name, homes }
+  successors = successors_of(labeled.outline.parts)
+  References { labeled, bases, by_name, homes, successors }
 }
 
 // Whether each of the first parts is listed once, under its home and short label alone.
@@ -126,7 +132,19 @@ pub fn References.resolve(self, reference: Str, from: Str?) -> Text fails Refere
     }
   }
 
-  here = @standpoint(from)
+  @part(@locate(reference, @standpoint(from))).id
+}
+
+// Returns the part that a reference means at a place.
+fn References.locate(self, reference: Str, here: Size?) -> Size fails ReferenceError {
+  require @has(:around(here))
+
+  claim match meaning_of(@labeled, reference.bytes, here) {
+    :one(at) => succeeds and result == at and at < @bases.size
+    :nothing => fails :no_match(_)
+    :several => fails :ambiguous(_)
+  }
+
   in_document = reference.strip_suffix(connective + @labeled.scheme.document)
   var chain = in_document else reference
   var search: Search = if in_document is none { :around(here) } else { :within(none) }
@@ -149,7 +167,7 @@ pub fn References.resolve(self, reference: Str, from: Str?) -> Text fails Refere
 
     if found.size > 1 { fail :ambiguous(reference) }
     [at] = found else fail :no_match(reference)
-    chain = front else return @part(at).id
+    chain = front else return at
     search = :within(at)
   }
 }

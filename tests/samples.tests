@@ -167,3 +167,89 @@ pub fn manual_with_inner_appendix() -> Numbering {
       """),
   )
 }
+
+pub fn terms_scheme() -> Scheme {
+  counters = [
+    Counter { kinds: ["Schedule"] },
+    Counter { kinds: ["clause"], restarts_in: ["Schedule"] },
+    Counter { kinds: ["subclause"], form: :bracketed, restarts_in: ["clause"] },
+    Counter {
+      kinds: ["paragraph"],
+      style: :lower_letters,
+      form: :bracketed,
+      restarts_in: ["subclause"],
+    },
+  ]
+
+  Scheme(counters, unnumbered: ["text"], document: "these Terms and Conditions")
+}
+
+// The main text's ids are its labels.
+pub fn terms_rows() -> List<Row> {
+  rows("""
+    text preamble
+    clause 1
+    clause 2
+    clause 3
+    clause 4
+      subclause 4(1)
+      subclause 4(2)
+        paragraph 4(2)(a)
+        paragraph 4(2)(b)
+        paragraph 4(2)(c)
+        paragraph 4(2)(d)
+    clause 5
+    clause 6
+    clause 7
+    clause 8
+    clause 9
+    Schedule S1
+      clause S1.1
+      clause S1.2
+      clause S1.3
+    Schedule S2
+    """)
+}
+
+pub fn terms() -> Numbering { Numbering.of_rows(terms_scheme(), terms_rows()) }
+
+// Theorems and Lemmas share a counter.
+pub fn paper() -> Numbering {
+  Numbering.of_rows(
+    Scheme([Counter { kinds: ["Theorem", "Lemma"] }]),
+    rows("""
+      Theorem 1
+      Lemma 2
+      Theorem 3
+      Lemma 4
+      Theorem 5
+      """),
+  )
+}
+
+// Chapter 1 and appendix 1 both have a section 1.1.
+pub fn manual_with_appendices() -> Numbering {
+  counters = [
+    Counter { kinds: ["chapter"] },
+    Counter { kinds: ["appendix"] },
+    Counter { kinds: ["section"], form: :dotted, restarts_in: ["chapter", "appendix"] },
+  ]
+
+  scheme = Scheme(counters, plurals: Map.of_pairs([("appendix", "appendices")]))
+  Numbering.of_rows(scheme, rows("""
+    chapter setup
+      section tools
+      section spares
+      section fuses
+    appendix tables
+      section sizes
+    appendix index
+    """))
+}
+
+// Two nodes of each kind, whose ids are their kinds and numbers.
+pub fn two_of_each(kinds: [Text], document: Str = "this document") -> Numbering {
+  scheme = Scheme(kinds.map(kind => Counter { kinds: [kind] }), document: document)
+  pairs = kinds.flat_map(kind => [1, 2].map(n => Row { id: "{kind}#{n}", kind, depth: 0 }))
+  Numbering.of_rows(scheme, pairs)
+}

@@ -1,0 +1,109 @@
+// Finds the parts that a list of references means from where it stands.
+
+part of references
+
+// What a group means. If any item has several meanings, `doubt` quotes the first such.
+type GroupMeaning { spans: List<Span>, doubt: Text? }
+
+// A way to read a list up to the end of a group, which starts at `start`. It has a rival if another
+// way gets to the same place.
+type Reading { meaning: GroupMeaning, start: Size, has_rival: Bool }
+
+// Returns the ids of the nodes that a list means in the node `from`, in reading order.
+pub fn References.resolve_all(self, reference: Str, from: Str?) -> List<Text> fails ReferenceError {
+  here = @standpoint(from)
+  @locate_all(reference, here).map(at => @part(at).id)
+}
+
+fn References.locate_all(self, reference: Str, here: Size?) -> List<Size> fails ReferenceError {
+  // What has a meaning as a single reference keeps it, even if odd names make it a list too.
+  single: Size? = @locate(reference, here) catch _ { none }
+  if single is some(at) { return [at] }
+
+  stretches = list_wording.divide(@labeled.scheme, reference) catch unreadable {
+    fail :no_match(unreadable.words)
+  }
+
+  @covered(@only_reading(reference, stretches, here))
+}
+
+// Returns the spans of the one way to divide a list in which every item has a meaning.
+fn References.only_reading(self, reference: Str, stretches: [Stretch], here: Size?) -> List<Span>
+    fails ReferenceError {
+  // Readings are kept by where their next group starts, or under none if they reach the end.
+  var readings = Map<Size?, Reading>(), failure = ReferenceError.no_match(reference)
+  for stretch in stretches {
+    if stretch.start > 0 and not readings.has(stretch.start) { continue }
+    meaning = @read_group(stretch.group, here) catch e {
+      failure = e
+      continue
+    }
+
+    has_rival = readings.has(stretch.next)
+    readings[stretch.next] = Reading { meaning, start: stretch.start, has_rival }
+  }
+
+  if not readings.has(none) { fail failure }
+  var spans = List<Span>(), doubt: Text? = none, place: Size? = none
+  while readings.get(place) is some(reading) {
+    if reading.has_rival { fail :ambiguous(reference) }
+    spans.extend(reading.meaning.spans)
+    doubt = reading.meaning.doubt else doubt
+    place = reading.start
+  }
+
+  if doubt is some(words) { fail :ambiguous(words) }
+  spans
+}
+
+// Fails at the first item that has no meaning.
+fn References.read_group(self, group: Group, here: Size?) -> GroupMeaning fails ReferenceError {
+  match group {
+    :this(kind) => {
+      at = @enclosing(kind, here) else fail :no_match("this {kind}")
+      GroupMeaning { spans: [Span { first: at, last: at }], doubt: none }
+    }
+    :labeled(kind, items, outer) => {
+      search = @search_in(outer, here) catch e {
+        words = items[0].alone(kind, outer)
+        if e is :ambiguous(_) { return GroupMeaning { spans: [], doubt: words } }
+        fail :no_match(words)
+      }
+
+      var meaning = GroupMeaning { spans: [], doubt: none }
+      for item in items {
+        match @read_item(kind, item, search) {
+          :one(span) => meaning.spans.push(span)
+          :several => if meaning.doubt is none { meaning.doubt = item.alone(kind, outer) }
+          :nothing => fail :no_match(item.alone(kind, outer))
+        }
+      }
+
+      meaning
+    }
+  }
+}
+
+// Returns where a group's labels are looked up, given what follows its "of".
+fn References.search_in(self, outer: Text?, here: Size?) -> Search fails ReferenceError {
+  chain = outer else return :around(here)
+  if chain == @labeled.scheme.document { :within(none) } else { :within(@locate(chain, here)) }
+}
+
+type ItemMeaning = one(Span) | nothing | several
+
+fn References.read_item(self, kind: Str, item: Item, search: Search) -> ItemMeaning {
+  firsts = @follow(kind, item.first, search)
+  if firsts.size > 1 { return :several }
+  [first] = firsts else return :nothing
+  label = item.last else return :one(Span { first, last: first })
+
+  series = @part(first).series
+  var lasts = @named(@home(first), label).filter(at => @part(at).series == series)
+  if lasts.is_empty() { lasts = @follow(kind, label, search) }
+  if lasts.size > 1 { return :several }
+  [last] = lasts else return :nothing
+
+  is_range = first < last and @part(last).series == series and @part(last).kind == @part(first).kind
+  if is_range { :one(Span { first, last }) } else { :nothing }
+}

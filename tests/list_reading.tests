@@ -1,0 +1,96 @@
+import numbering { Counter, Numbering, Scheme }
+import ./samples { manual_with_appendices, paper, rows, sample_contract, terms, two_of_each }
+
+test "a list means its nodes in reading order, each once" {
+  numbers = terms()
+  expect numbers.resolve_all("clauses 2, 4 to 6 and 9") == ["2", "4", "5", "6", "9"]
+  expect numbers.resolve_all("clauses 6, 4, and 4 to 5") == ["4", "5", "6"]
+  expect numbers.resolve_all("clauses 3 to 5, 1 to 4 or 2 to 3") == ["1", "2", "3", "4", "5"]
+  expect numbers.resolve_all(each("clause 4", "clauses 4")) == ["4"]
+}
+
+test "each label is read with its own group's kind and \"of\" part" {
+  numbers = terms()
+  expect numbers.resolve_all("clause 2 and clause 2 of Schedule 1") == ["2", "S1.2"]
+  expect numbers.resolve_all("clause 1 and 2 of Schedule 1") == ["S1.1", "S1.2"]
+  expect numbers.resolve_all("this clause or clause 2 of this Schedule", from: "S1.1")
+    == ["S1.1", "S1.2"]
+  expect numbers.resolve_all("clause 2 of these Terms and Conditions and clause 3", from: "S1.1")
+    == ["2", "S1.3"]
+}
+
+test "a range ends with a short label, or with any other" {
+  reference = each("clause 4(2)(a) to 4(2)(c)", "clauses 4(2)(a) to (c)")
+  expect terms().resolve_all(reference) == ["4(2)(a)", "4(2)(b)", "4(2)(c)"]
+}
+
+test "a range covers only its own kind" {
+  expect paper().resolve_all("Theorems 1 to 5") == ["1", "3", "5"]
+  expect paper().resolve_all("Theorems 1 to 5 and Lemmas 2 to 4") == ["1", "2", "3", "4", "5"]
+  expect paper().resolve_all("Theorems 1 to 4") fails :no_match("Theorem 1 to 4")
+}
+
+test "a failure quotes the first item that has no meaning" {
+  (reference, item) = each(
+    ("clauses 6 to 4", "clause 6 to 4"),
+    ("clauses 4 to 4", "clause 4 to 4"),
+    ("clauses 4(1) to 5", "clause 4(1) to 5"),
+    ("clauses 4(2)(a) and (c)", "clause (c)"),
+    ("clause 1 of Schedules 1 and 2", "clause 1 of Schedules 1"),
+    ("clauses 4 and 10", "clause 10"),
+    ("clauses 4, 10 and 11, and Schedule 3", "clause 10"),
+    ("clause 4, and clauses 3 and 4 of Schedule 1", "clause 4 of Schedule 1"),
+    ("clause 4, and clauses 1 and 2 of Schedule 3", "clause 1 of Schedule 3"),
+    ("clause 4 and this clause", "this clause"),
+    ("clause 4 and Shedule 1", "Shedule 1"),
+  )
+  expect terms().resolve_all(reference) fails :no_match(quoted) and quoted == item
+}
+
+test "or else the first that has several" {
+  manual = manual_with_appendices()
+  expect manual.resolve_all("sections 1.1 and 1.3") fails :ambiguous("section 1.1")
+  expect manual.resolve_all("chapter 1 and sections 1.1 to 1.3") fails :ambiguous(
+    "section 1.1 to 1.3"
+  )
+  expect manual.resolve_all("sections 1.1 and 1.4") fails :no_match("section 1.4")
+  expect sample_contract().resolve_all("clauses 2 and 1(a)") fails :ambiguous("clause 1(a)")
+}
+
+test "a list has to stand somewhere" {
+  expect terms().resolve_all("clauses 4 and 5", from: "gone") fails :unknown_id("gone")
+}
+
+test "the call that reads one reference doesn't read a list" {
+  expect terms().resolve(each("clauses 4 and 5", "clauses 4", "clause 4 to 6")) fails :no_match(_)
+}
+
+test "a way to divide a list counts only if its items have meanings" {
+  numbers = two_of_each(["clause", "answer", "question and answer"])
+  expect numbers.resolve_all("clause 1 and question and answer 2")
+    == ["clause#1", "question and answer#2"]
+  expect numbers.resolve_all("clause 1 and question and answer 3") fails :no_match(
+    "question and answer 3"
+  )
+}
+
+test "a list that can be read in two ways is ambiguous" {
+  scheme = Scheme(
+    [Counter { kinds: ["Schedule"] }, Counter { kinds: ["clause"], restarts_in: ["Schedule"] }],
+    document: "Schedule 1 and clause 2",
+  )
+  numbers = Numbering.of_rows(scheme, rows("""
+    clause terms
+    clause notice
+    Schedule prices
+      clause rates
+    """))
+  expect numbers.resolve_all("clauses 1 of Schedule 1 and clause 2") fails :ambiguous(
+    "clauses 1 of Schedule 1 and clause 2"
+  )
+}
+
+test "a single reference keeps its meaning, even if it's a list too" {
+  numbers = two_of_each(["clause", "clauses 1 and"])
+  expect numbers.resolve_all("clauses 1 and 2") == ["clauses 1 and#2"]
+}
