@@ -5,6 +5,7 @@ pub module
 import ./src/counter
 import ./src/frozen as freezing
 import ./src/labels { Labeled, counting_gives_labels }
+import ./src/list_wording
 import ./src/outline { Outline, rules_agree, series_agree }
 import ./src/references { References, is_place, meaning_of, part_at, wording_of }
 import ./src/rows as rules {
@@ -14,6 +15,7 @@ import ./src/scheme as schemes
 import ./src/style
 import ./src/tree
 
+pub type Conjunction = list_wording.Conjunction
 pub type Counter = counter.Counter
 pub type Form = counter.Form
 pub type Style = style.Style
@@ -25,6 +27,7 @@ pub type SchemeError = schemes.SchemeError
 pub type OutlineError = outline.OutlineError
 pub type FrozenError = freezing.FrozenError
 pub type ReferenceError = references.ReferenceError
+pub type NoTargets = references.NoTargets
 
 // One edition of a document, with a label for each node whose kind has a counter.
 pub type Numbering { references: References }
@@ -190,6 +193,17 @@ pub fn Numbering.resolve(self, reference: Str, from: Str? = none) -> Text fails 
   }
 
   @references.resolve(reference, from)
+}
+
+// Words one reference to several targets, such as "clauses 2, 4 to 6 and 9". Their order and any
+// repeats don't matter. It fails as ambiguous if odd names or labels would give it two readings.
+pub fn Numbering.cite_all(
+  self,
+  targets: [Text],
+  from: Str? = none,
+  conjunction: Conjunction = :all_of,
+) -> Text fails ReferenceError | NoTargets {
+  @references.cite_all(targets, from, conjunction)
 }
 
 // Returns the ids of the nodes that a list such as "clauses 2, 4 to 6 and 9" means, in reading

@@ -10,17 +10,20 @@ pub fn References.cite(self, target: Str, from: Str?) -> Text fails ReferenceErr
       and result == wording_of(@labeled, at, part_at(@labeled, from))
   }
 
-  at = match @labeled.outline.places.get(target) {
-    some(:part(found)) => found
-    some(:inside(_)) => fail :unnumbered(target)
-    none => fail :unknown_id(target)
-  }
-
+  at = @target(target)
   here = @standpoint(from)
   proof wording_reads_back(@labeled, at, here, none)
   phrases = @phrases(at, here)
   proof joined_is_join(phrases)
   phrases.join(connective)
+}
+
+fn References.target(self, id: Str) -> Size fails ReferenceError {
+  match @labeled.outline.places.get(id) {
+    some(:part(found)) => found
+    some(:inside(_)) => fail :unnumbered(id)
+    none => fail :unknown_id(id)
+  }
 }
 
 // Returns the phrases that lead to a part from `here`, innermost first.

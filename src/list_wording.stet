@@ -7,6 +7,12 @@
 import ./scheme { Scheme }
 import ./wording { connective }
 
+// The word before a list's last item: "and" if it means all of them, or "or" if it means any.
+pub table Conjunction | word: Str {
+  all_of              | "and"
+  any_of              | "or"
+}
+
 // A label, or the two ends of a range.
 pub data Item { first: Text, last: Text? = none }
 
@@ -21,6 +27,50 @@ pub data Unreadable { words: Text }
 
 const range_word = " to "
 const joiners: List<Text> = [", ", " and ", " or ", ", and ", ", or "]
+
+// Adds an item to the last group if they share a kind and an "of" part, or else to a new one.
+pub fn add_item(edit groups: List<Group>, kind: Str, take item: Item, take outer: Text?) {
+  if edit groups.last() is some(:labeled(last_kind, items, last_outer))
+      and last_kind == kind
+      and last_outer == outer {
+    items.push(item)
+  } else {
+    groups.push(:labeled(kind, [item], outer))
+  }
+}
+
+pub fn write(scheme: Scheme, groups: [Group], conjunction: Conjunction) -> Text {
+  has_comma = groups.any(group => {
+    group is :labeled(_, items, outer) and (items.size > 1 or has_range(items) or outer is not none)
+  })
+
+  last_joiner = if has_comma { ", {conjunction.word} " } else { " {conjunction.word} " }
+  join(groups.map(group => group.text(scheme, conjunction)), last_joiner)
+}
+
+fn Group.text(self, scheme: Scheme, conjunction: Conjunction) -> Text {
+  match self {
+    :this(kind) => "this {kind}"
+    :labeled(kind, items, outer) => {
+      is_plural = has_range(items) or (items.size > 1 and conjunction == :all_of)
+      name = if is_plural {
+        scheme.plurals.get(kind) else panic("a cited kind is numbered")
+      } else {
+        kind
+      }
+
+      labels = join(items.map(item => item.text()), " {conjunction.word} ")
+      with_outer("{name} {labels}", outer)
+    }
+  }
+}
+
+fn has_range(items: [Item]) -> Bool { items.any(item => item.last is not none) }
+
+fn join(pieces: [Text], last_joiner: Str) -> Text {
+  if pieces.size < 2 { return pieces.join("") }
+  pieces[..pieces.size - 1].join(", ") + last_joiner + pieces[pieces.size - 1]
+}
 
 fn Item.text(self) -> Text {
   if @last is some(last) { "{@first}{range_word}{last}" } else { @first }

@@ -1,9 +1,42 @@
-// Turns ranges into the parts that they cover.
+// Gathers parts into ranges, and turns ranges back into the parts that they cover.
 
 part of references
 
 // The parts of one kind, series and scope, from one to another. A lone part is both ends.
 data Span { first: Size, last: Size }
+
+const shortest_range = 3
+
+// Returns the items of a list of these parts, which are in reading order.
+fn References.spans(self, targets: [Size], here: Size?) -> List<Span> {
+  wanted = Set.of(targets)
+  var spans = List<Span>(), done = Set<Size>()
+  for first in targets {
+    if done.has(first) { continue }
+
+    // "this clause" has no label for "to" to follow.
+    is_this = @enclosing(@part(first).kind, here) == first
+    run = if is_this { [first].list() } else { @run_from(first, wanted) }
+    count = if run.size >= shortest_range { run.size } else { 1 }
+    spans.push(Span { first, last: run[count - 1] })
+    done.extend(run[..count])
+  }
+
+  spans
+}
+
+// Returns a part and those after it in its series and scope, while they're wanted and of its kind.
+fn References.run_from(self, first: Size, wanted: Set<Size>) -> List<Size> {
+  var run: List<Size> = [first], last = first
+  while @successors[last] is some(next)
+      and wanted.has(next)
+      and @part(next).kind == @part(first).kind {
+    run.push(next)
+    last = next
+  }
+
+  run
+}
 
 // Returns the parts that any of the spans covers, in reading order.
 fn References.covered(self, spans: [Span]) -> List<Size> {

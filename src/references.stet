@@ -13,13 +13,13 @@
 
 import ./counter { Form }
 import ./labels { Labeled, stem_label }
-import ./list_wording { Group, Item, Stretch }
+import ./list_wording { Conjunction, Group, Item, Stretch }
 import ./outline { Part, encloses, enclosing_is_transitive }
 import ./series { Series }
 import ./style
 import ./wording { chained, connective, is_one_phrase, last_connective, last_kind, pieces_of }
 
-part citing, reading, phrasing, ranges, list_reading, proofs/citing, proofs/homes
+part citing, reading, phrasing, ranges, list_citing, list_reading, proofs/citing, proofs/homes
 
 pub type References {
   pub readonly labeled: Labeled,

@@ -1,4 +1,4 @@
-import numbering { FrozenError, OutlineError, ReferenceError, SchemeError }
+import numbering { FrozenError, NoTargets, OutlineError, ReferenceError, SchemeError }
 
 test "a scheme's failures print as sentences" {
   expect "{SchemeError.repeated_kind("item")}"
@@ -41,3 +41,5 @@ test "a reference's failures quote it" {
   expect "{ReferenceError.ambiguous("clause 1(a)")}"
     == `"clause 1(a)" could refer to more than one node`
 }
+
+expect "{NoTargets {}}" == "a reference needs at least one target"
