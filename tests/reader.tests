@@ -105,7 +105,7 @@ fn confusing(edit rng: Rng) -> Model {
 
 // A manual whose chapters and appendices each hold a run of sections, one inside the next. They may
 // start anywhere, even inside each other, so many dotted labels look alike.
-fn dotted(edit rng: Rng) -> Model {
+pub fn dotted(edit rng: Rng) -> Model {
   kinds: List<Text> = ["chapter", "appendix", "annex", "section", "step"]
   counters = kinds.map(kind => match kind {
     "section" => Counter {
