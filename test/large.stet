@@ -114,6 +114,45 @@ fn in_parts() {
   }
 }
 
+fn ids(count: Int, step: Int) -> List<Text> { List.filled_by(count, n => "{n * step}") }
+
+// One range, a list that has none, and lists that no drafter would write.
+fn long_lists() {
+  rows = List.filled_by(2 * size, n => Row { id: "{n}", kind: "clause", depth: 0 })
+  numbers = Numbering.of_rows(scheme(), rows)
+  confirm("every clause", numbers.cite_all(ids(2 * size, 1)) == "clauses 1 to 200000")
+
+  odd = numbers.cite_all(ids(size, 2))
+  confirm("the odd clauses", odd.starts_with("clauses 1, 3, ") and odd.ends_with("7 and 199999"))
+  confirm("the odd clauses read back", numbers.resolve_all(odd) == ids(size, 2))
+
+  overlapping = List.filled_by(size, n => "{n + 1} to {size + n + 1}").join(", ")
+  confirm("ranges that overlap", numbers.resolve_all("clauses {overlapping}") == ids(2 * size, 1))
+
+  for words in ["clause and ", "clause and and and ", "clause 1 of ", "and, ", "1 to "] {
+    found = numbers.resolve_all("clauses 1, {words.repeat(size)}0") catch :no_match(_) { [] }
+    confirm("\"{words}\" over and over", found.is_empty())
+  }
+}
+
+// Every item is a group by itself, with its own "of" part.
+fn many_groups() {
+  contract = Scheme([
+    Counter { kinds: ["Schedule"] },
+    Counter { kinds: ["clause"], restarts_in: ["Schedule"] },
+  ])
+
+  rows = List.filled_by(2 * size, n => {
+    Row { id: "{n}", kind: if n % 2 == 0 { "Schedule" } else { "clause" }, depth: n % 2 }
+  })
+
+  numbers = Numbering.of_rows(contract, rows)
+  clauses = List.filled_by(size, n => "{2 * n + 1}")
+  reference = numbers.cite_all(clauses)
+  confirm("a group for each", reference.count("clause 1 of Schedule") == size)
+  confirm("the groups read back", numbers.resolve_all(reference) == clauses)
+}
+
 fn main() {
   wide()
   crowded()
@@ -121,4 +160,6 @@ fn main() {
   alike()
   books()
   in_parts()
+  long_lists()
+  many_groups()
 }
