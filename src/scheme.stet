@@ -37,6 +37,9 @@ pub type Scheme {
     every kind in counter.kinds { not kind.is_blank() }
   }
 
+  // Each numbered kind has a plural, which a reader can't take for anything else.
+  claim are_good_plurals(@kinds, @plurals)
+
 pub type SchemeError =
   | repeated_kind(Text)
   | unnumbered_scope(Text)
@@ -82,6 +85,14 @@ pub fn Scheme.new(
     }
   }
 
+  claim if succeeds {
+    every kind, _ in plurals { result.counter_of(kind) is not none }
+  }
+
+  claim if succeeds {
+    every kind, plural in result.plurals { is_plural_of(kind, plural, plurals) }
+  }
+
   if document.is_blank() { fail :blank_document }
   if counters.any(counter => counter.kinds.any(kind => kind.is_blank())) { fail :blank_kind }
 
@@ -125,12 +136,31 @@ pub fn Scheme.new(
 // Returns the plural of each numbered kind. One that's made by adding "s" is checked like the rest.
 fn all_plurals(kinds: Map<Text, Size?>, given: Map<Text, Text>) -> Map<Text, Text>
     fails SchemeError {
+  claim if succeeds { are_good_plurals(kinds, result) }
+  claim if succeeds {
+    every kind, _ in given { is_numbered(kinds, kind) }
+  }
+
+  claim if succeeds {
+    every kind, plural in result { is_plural_of(kind, plural, given) }
+  }
+
   for kind, _ in given {
     if not is_numbered(kinds, kind) { fail :unnumbered_plural(kind) }
   }
 
   var plurals = Map<Text, Text>(), singulars = Map<Text, Text>()
   for kind, counter in kinds {
+    invariant every done: Text {
+      plurals.has(done) == (is_numbered(kinds, done) and not _rest.has(done))
+    }
+
+    invariant every done, word in plurals {
+      is_plural_of(done, word, given)
+        and is_good_plural(kinds, done, word)
+        and singulars.get(word) == done
+    }
+
     if counter is none { continue }
     plural = given.get(kind) else kind + "s"
     if plural.is_blank() { fail :blank_plural(kind) }
@@ -142,6 +172,25 @@ fn all_plurals(kinds: Map<Text, Size?>, given: Map<Text, Text>) -> Map<Text, Tex
   }
 
   plurals
+}
+
+spec fn is_plural_of(kind: Text, plural: Text, given: Map<Text, Text>) -> Bool {
+  if given.get(kind) is some(own) { plural == own } else { plural.bytes == kind.bytes + ['s'] }
+}
+
+spec fn are_good_plurals(kinds: Map<Text, Size?>, plurals: Map<Text, Text>) -> Bool {
+  (every kind: Text { plurals.has(kind) == is_numbered(kinds, kind) })
+    and every kind, plural in plurals {
+      is_good_plural(kinds, kind, plural) and every other, word in plurals {
+        if word == plural { other == kind }
+      }
+    }
+}
+
+spec fn is_good_plural(kinds: Map<Text, Size?>, kind: Text, plural: Text) -> Bool {
+  not plural.is_blank()
+    and is_safe_kind(plural.bytes)
+    and (plural == kind or not is_numbered(kinds, plural))
 }
 
 fn declare(edit kinds: Map<Text, Size?>, kind: Str, counter: Size?) fails SchemeError {
