@@ -7,7 +7,9 @@ import ./src/frozen as freezing
 import ./src/labels { Labeled, counting_gives_labels }
 import ./src/list_wording
 import ./src/outline { Outline, rules_agree, series_agree }
-import ./src/references { References, is_place, meaning_of, part_at, wording_of }
+import ./src/references {
+  References, are_in_reading_order, is_place, meaning_of, part_at, wording_of,
+}
 import ./src/rows as rules {
   are_sound, includes, is_counted, is_document, is_numbered, share_a_series, unprinted_scope,
 }
@@ -203,6 +205,25 @@ pub fn Numbering.cite_all(
   from: Str? = none,
   conjunction: Conjunction = :all_of,
 ) -> Text fails ReferenceError | NoTargets {
+  claim never panics
+  claim terminates
+  claim (fails NoTargets) == targets.is_empty()
+  claim if succeeds {
+    is_place(@labeled(), from) and every id in targets { @label(id) is not none }
+  }
+
+  // One target is worded as `cite` words it.
+  claim if targets.size > 0 and every id in targets { id == targets[0] } {
+    succeeds == (@cite(targets[0], from) succeeds)
+      and if succeeds { result == @cite(targets[0], from) }
+  }
+
+  // It reads back as exactly its targets.
+  claim if succeeds {
+    @resolve_all(result, from) succeeds
+      and every id: Text { @resolve_all(result, from).has(id) == targets.has(id) }
+  }
+
   @references.cite_all(targets, from, conjunction)
 }
 
@@ -210,6 +231,11 @@ pub fn Numbering.cite_all(
 // order and each once. If an item has no meaning or several, the failure quotes that item.
 pub fn Numbering.resolve_all(self, reference: Str, from: Str? = none) -> List<Text>
     fails ReferenceError {
+  claim never panics
+  claim terminates
+  claim if @resolve(reference, from) succeeds { succeeds and result == [@resolve(reference, from)] }
+  claim if succeeds { are_in_reading_order(@labeled(), result) }
+
   @references.resolve_all(reference, from)
 }
 

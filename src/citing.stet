@@ -31,6 +31,7 @@ fn References.phrases(self, target: Size, here: Size?) -> List<Text> {
   require target < @bases.size and @has(:around(here))
 
   claim joined(result) == wording_of(@labeled, target, here)
+  claim result.size > 0 and has_a_numbered_kind(@labeled, result[0].bytes)
 
   var phrases = List<Text>(), at = target, brackets = ""
 
@@ -42,15 +43,22 @@ fn References.phrases(self, target: Size, here: Size?) -> List<Text> {
     invariant if brackets.is_empty() { at == meant } else { not is_this(@labeled, meant, here) }
     invariant head_of(@labeled, meant, here) == head_of(@labeled, at, here)
     invariant label_of(@labeled, meant, here) == label_of(@labeled, at, here) + brackets.bytes
+    invariant not brackets.bytes.has(' ')
+    invariant if phrases.size > 0 { has_a_numbered_kind(@labeled, phrases[0].bytes) }
     invariant wording_of(@labeled, target, here)
       == chained(joined(phrases), wording_of(@labeled, meant, here))
 
     kind = @part(at).kind
+    prove has_a_numbered_kind(@labeled, "this ".bytes + kind.bytes)
     if brackets.is_empty() and @enclosing(kind, here) == at { return phrases + ["this {kind}"] }
 
     label = @labeled.short_label(at)
     proof printed_shape(@labeled, at)
     phrase = "{kind} {label}{brackets}"
+    prove has_a_numbered_kind(@labeled, phrase.bytes) by {
+      wording.labeled_is_one_phrase(kind.bytes, label.bytes + brackets.bytes)
+    }
+
     if @is_only(at, label, :around(here)) { return phrases + [phrase] }
 
     if @scope_to_join(at, label) is some(stem) {

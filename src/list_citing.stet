@@ -10,7 +10,23 @@ NoTargets is Shown {
 
 pub fn References.cite_all(self, targets: [Text], from: Str?, conjunction: Conjunction) -> Text
     fails ReferenceError | NoTargets {
+  claim (fails NoTargets) == targets.is_empty()
+  claim if succeeds {
+    is_place(@labeled, from) and every id in targets { @labeled.outline.find(id) is not none }
+  }
+
+  claim if targets.size > 0 and every id in targets { id == targets[0] } {
+    succeeds == (@cite(targets[0], from) succeeds)
+      and if succeeds { result == @cite(targets[0], from) }
+  }
+
+  claim if succeeds {
+    @resolve_all(result, from) succeeds
+      and every id: Text { @resolve_all(result, from).has(id) == targets.has(id) }
+  }
+
   wanted = @targets(targets)
+  prove if wanted.size > 1 { wanted.has(wanted[0]) and wanted.has(wanted[1]) }
   if wanted.is_empty() { fail NoTargets {} }
   if wanted.size == 1 { return @cite(targets[0], from) }
 
@@ -24,15 +40,45 @@ pub fn References.cite_all(self, targets: [Text], from: Str?, conjunction: Conju
 
 // Returns the parts that have these ids, in reading order and each once.
 fn References.targets(self, ids: [Text]) -> List<Size> fails ReferenceError {
+  claim succeeds == every id in ids { @labeled.outline.find(id) is not none }
+  claim if succeeds {
+    is_rising(result) and every at in result { at < @bases.size }
+  }
+
+  claim if succeeds {
+    every at: Size {
+      result.has(at) == any id in ids { @labeled.outline.find(id) == at }
+    }
+  }
+
   var found = Set<Size>()
-  for id in ids { found.add(@target(id)) }
-  found.keys().sorted()
+  for done, id in ids {
+    invariant every earlier in ids[..done] {
+      @labeled.outline.find(earlier) is some(at) and found.has(at)
+    }
+
+    invariant every at in found {
+      any earlier in ids[..done] { @labeled.outline.find(earlier) == at }
+    }
+
+    found.add(@target(id))
+  }
+
+  in_order(found)
 }
 
 // Words each span as its first part is worded, and puts it with the one before if they're alike.
 fn References.groups(self, spans: [Span], here: Size?) -> List<Group> {
+  require @has(:around(here))
+  proved require are_parts(@labeled.outline.parts, spans)
+
+  claim never panics
+  claim every group in result { @labeled.scheme.plurals.has(group.kind()) }
+
   var groups = List<Group>()
   for span in spans {
+    invariant every group in groups { @labeled.scheme.plurals.has(group.kind()) }
+
     phrases = @phrases(span.first, here)
     outer: Text? = if phrases.size > 1 { phrases[1..].join(connective) } else { none }
     last: Text? = if span.last > span.first { @labeled.short_label(span.last) } else { none }

@@ -9,13 +9,38 @@ type GroupMeaning { spans: List<Span>, doubt: Text? }
 // way gets to the same place.
 type Reading { meaning: GroupMeaning, start: Size, has_rival: Bool }
 
+pub spec fn are_in_reading_order(labeled: Labeled, ids: [Text]) -> Bool {
+  every j, id in ids {
+    labeled.outline.find(id) is some(later) and every i in 0..j {
+      labeled.outline.find(ids[i]) is some(earlier) and earlier < later
+    }
+  }
+}
+
 // Returns the ids of the nodes that a list means in the node `from`, in reading order.
 pub fn References.resolve_all(self, reference: Str, from: Str?) -> List<Text> fails ReferenceError {
+  spec place = part_at(@labeled, from)
+  claim succeeds == (is_place(@labeled, from) and (@locate_all(reference, place) succeeds))
+  claim if succeeds {
+    every id: Text {
+      result.has(id)
+        == (@labeled.outline.find(id) is some(at) and @locate_all(reference, place).has(at))
+    }
+  }
+
   here = @standpoint(from)
-  @locate_all(reference, here).map(at => @part(at).id)
+  found = @locate_all(reference, here)
+  found.map(at => @part(at).id)
 }
 
 fn References.locate_all(self, reference: Str, here: Size?) -> List<Size> fails ReferenceError {
+  require @has(:around(here))
+
+  claim if meaning_of(@labeled, reference.bytes, here) is :one(at) { succeeds and result == [at] }
+  claim if succeeds {
+    is_rising(result) and every at in result { at < @bases.size }
+  }
+
   // What has a meaning as a single reference keeps it, even if odd names make it a list too.
   single: Size? = @locate(reference, here) catch _ { none }
   if single is some(at) { return [at] }
@@ -30,9 +55,19 @@ fn References.locate_all(self, reference: Str, here: Size?) -> List<Size> fails 
 // Returns the spans of the one way to divide a list in which every item has a meaning.
 fn References.only_reading(self, reference: Str, stretches: [Stretch], here: Size?) -> List<Span>
     fails ReferenceError {
+  require @has(:around(here))
+  proved require every stretch in stretches { stretch.is_sound() }
+
+  claim if succeeds { are_parts(@labeled.outline.parts, result) }
+
   // Readings are kept by where their next group starts, or under none if they reach the end.
   var readings = Map<Size?, Reading>(), failure = ReferenceError.no_match(reference)
   for stretch in stretches {
+    invariant every next, reading in readings {
+      are_parts(@labeled.outline.parts, reading.meaning.spans)
+        and if next is some(end) { reading.start < end }
+    }
+
     if stretch.start > 0 and not readings.has(stretch.start) { continue }
     meaning = @read_group(stretch.group, here) catch e {
       failure = e
@@ -46,6 +81,9 @@ fn References.only_reading(self, reference: Str, stretches: [Stretch], here: Siz
   if not readings.has(none) { fail failure }
   var spans = List<Span>(), doubt: Text? = none, place: Size? = none
   while readings.get(place) is some(reading) {
+    decreases if place is some(end) { Int(end) } else { Int.max_value() }
+    invariant are_parts(@labeled.outline.parts, spans)
+
     if reading.has_rival { fail :ambiguous(reference) }
     spans.extend(reading.meaning.spans)
     doubt = reading.meaning.doubt else doubt
@@ -58,6 +96,11 @@ fn References.only_reading(self, reference: Str, stretches: [Stretch], here: Siz
 
 // Fails at the first item that has no meaning.
 fn References.read_group(self, group: Group, here: Size?) -> GroupMeaning fails ReferenceError {
+  require @has(:around(here))
+  proved require group.is_sound()
+
+  claim if succeeds { are_parts(@labeled.outline.parts, result.spans) }
+
   match group {
     :this(kind) => {
       at = @enclosing(kind, here) else fail :no_match("this {kind}")
@@ -72,6 +115,8 @@ fn References.read_group(self, group: Group, here: Size?) -> GroupMeaning fails 
 
       var meaning = GroupMeaning { spans: [], doubt: none }
       for item in items {
+        invariant are_parts(@labeled.outline.parts, meaning.spans)
+
         match @read_item(kind, item, search) {
           :one(span) => meaning.spans.push(span)
           :several => if meaning.doubt is none { meaning.doubt = item.alone(kind, outer) }
@@ -86,6 +131,10 @@ fn References.read_group(self, group: Group, here: Size?) -> GroupMeaning fails 
 
 // Returns where a group's labels are looked up, given what follows its "of".
 fn References.search_in(self, outer: Text?, here: Size?) -> Search fails ReferenceError {
+  require @has(:around(here))
+
+  claim if succeeds { @has(result) }
+
   chain = outer else return :around(here)
   if chain == @labeled.scheme.document { :within(none) } else { :within(@locate(chain, here)) }
 }
@@ -93,6 +142,21 @@ fn References.search_in(self, outer: Text?, here: Size?) -> Search fails Referen
 type ItemMeaning = one(Span) | nothing | several
 
 fn References.read_item(self, kind: Str, item: Item, search: Search) -> ItemMeaning {
+  require @has(search)
+
+  // It starts at the one part that its first label would mean alone.
+  claim if result is :one(span) {
+    every at: Size {
+      leads_to(@labeled, kind.bytes, pieces_of(item.first.bytes), search, at) == (at == span.first)
+    }
+  }
+
+  // A range ends at a later part of the same kind, series and scope.
+  claim if result is :one(span) {
+    covers(@labeled.outline.parts, span, span.last)
+      and (span.first < span.last) == (item.last is not none)
+  }
+
   firsts = @follow(kind, item.first, search)
   if firsts.size > 1 { return :several }
   [first] = firsts else return :nothing

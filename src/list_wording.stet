@@ -22,6 +22,18 @@ pub type Group = this(kind: Text) | labeled(kind: Text, items: List<Item>, outer
 // A group in a text, and where the one after it starts, unless it ends the text.
 pub data Stretch { group: Group, start: Size, next: Size? }
 
+pub spec fn Group.is_sound(self) -> Bool { self is not :labeled(_, items, _) or items.size > 0 }
+
+pub spec fn Stretch.is_sound(self) -> Bool {
+  @group.is_sound() and if @next is some(next) { @start < next }
+}
+
+pub fn Group.kind(self) -> Str {
+  match self {
+    :this(kind) | :labeled(kind, _, _) => kind
+  }
+}
+
 // Words that are no item at all, whatever the document holds.
 pub data Unreadable { words: Text }
 
@@ -30,6 +42,10 @@ const joiners: List<Text> = [", ", " and ", " or ", ", and ", ", or "]
 
 // Adds an item to the last group if they share a kind and an "of" part, or else to a new one.
 pub fn add_item(edit groups: List<Group>, kind: Str, take item: Item, take outer: Text?) {
+  claim every group in groups {
+    group.kind() == kind or any earlier in old groups { earlier.kind() == group.kind() }
+  }
+
   if edit groups.last() is some(:labeled(last_kind, items, last_outer))
       and last_kind == kind
       and last_outer == outer {
@@ -40,6 +56,10 @@ pub fn add_item(edit groups: List<Group>, kind: Str, take item: Item, take outer
 }
 
 pub fn write(scheme: Scheme, groups: [Group], conjunction: Conjunction) -> Text {
+  proved require every group in groups { scheme.plurals.has(group.kind()) }
+
+  claim never panics
+
   has_comma = groups.any(group => {
     group is :labeled(_, items, outer) and (items.size > 1 or has_range(items) or outer is not none)
   })
@@ -89,11 +109,32 @@ type Link { item: Item, end: Size, previous: Size? }
 // A group that may yet lead nowhere. Most do, so they share their items, as chains of links.
 type Draft { kind: Str, last_link: Size?, outer: Str?, start: Size, next: Size? }
 
+spec fn lead_back(links: [Link]) -> Bool {
+  every at, link in links { (link.previous else -1) < at }
+}
+
+spec fn follows_a_space(text: Str, at: Int) -> Bool { text.bytes.get(at - 1) == ' ' }
+
+spec fn Draft.is_sound(self, text: Str, link_count: Int) -> Bool {
+  (@last_link else -1) < link_count
+    and if @next is some(next) { @start < next and follows_a_space(text, next) }
+}
+
 // Returns each group that's part of some way to divide the whole text, in the order of their
 // starts. With ordinary names, there's only one way.
 pub fn divide(scheme: Scheme, text: Str) -> List<Stretch> fails Unreadable {
+  claim never panics
+  claim terminates
+  claim if succeeds {
+    every stretch in result { stretch.is_sound() }
+  }
+
   var links = List<Link>(), drafts = List<Draft>(), starts = Set<Size>.of([0]), furthest = 0
   for start in 0..text.size {
+    invariant lead_back(links) and every draft in drafts { draft.is_sound(text, links.size) }
+    invariant every at in starts { at == 0 or follows_a_space(text, at) }
+    invariant furthest == 0 or follows_a_space(text, furthest)
+
     if not starts.has(start) { continue }
     furthest = start
     for draft in drafts_at(scheme, text, start, edit links) {
@@ -118,8 +159,16 @@ pub fn divide(scheme: Scheme, text: Str) -> List<Stretch> fails Unreadable {
 fn drafts_at(scheme: Scheme, text: Str, start: Size, edit links: List<Link>) -> List<Draft> {
   from scheme, text
 
+  proved require lead_back(links)
+
+  claim lead_back(links) and links.size >= old links.size
+  claim every draft in result { draft.is_sound(text, links.size) }
+
   var drafts = List<Draft>()
   for kind, plural in scheme.plurals {
+    invariant lead_back(links) and links.size >= old links.size
+    invariant every draft in drafts { draft.is_sound(text, links.size) }
+
     if after(text, start, ["this ", kind]) is some(end) {
       for next in sequels(text, end) {
         drafts.push(Draft { kind, last_link: none, outer: none, start, next })
@@ -147,8 +196,17 @@ fn drafts_at(scheme: Scheme, text: Str, start: Size, edit links: List<Link>) -> 
 // Adds a link for each item that could be in a group whose first label starts here. The chain forks
 // at ", and", since that "and" might be a label.
 fn link_items(text: Str, start: Size, edit links: List<Link>) {
+  proved require lead_back(links)
+
+  claim lead_back(links) and links.size >= old links.size
+  claim every i in old links.size..links.size { links[i].end >= start }
+
   var expected = Map<Size, Size?>.of_pairs([(start, none)])
   for at in start..text.size {
+    invariant lead_back(links) and links.size >= old links.size
+    invariant every i in old links.size..links.size { links[i].end >= start }
+    invariant every _, previous in expected { (previous else -1) < links.size }
+
     if expected.is_empty() { return }
     previous = expected.swap_remove(at) else continue
     (item, end) = item_at(text, at) else continue
@@ -175,6 +233,8 @@ fn label_at(text: Str, start: Size) -> (Str, Size)? {
 // Returns each way for a group to end after its items: its "of" part, if any, and where that stops.
 fn endings(scheme: Scheme, text: Str, items_end: Size) -> List<(Str?, Size)> {
   from text
+
+  claim every ending in result { ending.1 >= items_end }
 
   var found: List<(Str?, Size)> = [(none, items_end)]
   start = after(text, items_end, [connective]) else return found
@@ -211,15 +271,24 @@ fn phrase_ends(scheme: Scheme, text: Str, start: Size) -> List<Size> {
 
 // Returns where the next group could start, after one that ends here. None is the end of the text.
 fn sequels(text: Str, end: Size) -> List<Size?> {
+  claim every next in result {
+    if next is some(at) { at > end and follows_a_space(text, at) }
+  }
+
   if end == text.size { [none] } else { after_joiners(text, end).map(next => some(next)) }
 }
 
 fn after_joiners(text: Str, at: Size) -> List<Size> {
+  claim every next in result { next > at and follows_a_space(text, next) }
+
   joiners.filter_map(joiner => after(text, at, [joiner]))
 }
 
 // Returns where these words end, if the text has them here.
 fn after(text: Str, start: Size, words: [Str]) -> Size? {
+  claim if result is some(end) { end == start + words.sum(word => word.size) }
+  claim if result is some(end) and words is [word] { text.bytes.slice(start, end) == word.bytes }
+
   var at = start
   for word in words {
     if not (try text.bytes.slice(at, text.size)).starts_with(word) { return none }
@@ -239,9 +308,16 @@ fn first_item(text: Str) -> Str {
 }
 
 fn Draft.group(self, links: [Link]) -> Group {
+  proved require lead_back(links) and (@last_link else -1) < links.size
+
+  claim result.is_sound()
+
   if @last_link is none { return :this(@kind) }
   var items = List<Item>(), place = @last_link
   while place is some(at) {
+    decreases (place else -1) + 1
+    invariant (place else -1) < links.size
+
     items.push(links[at].item)
     place = links[at].previous
   }

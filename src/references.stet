@@ -42,6 +42,9 @@ pub type References {
       @homes.has((home, counter)) == is_home(@labeled, home, counter)
     }
   }
+  claim @successors.size == @bases.size and every at, next in @successors {
+    is_next(@labeled.outline.parts, next, @labeled.outline.parts[at].series, at + 1)
+  }
 
 pub type ReferenceError = unknown_id(Text) | unnumbered(Text) | no_match(Text) | ambiguous(Text)
 

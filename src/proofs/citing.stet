@@ -172,3 +172,13 @@ proof fn joined_is_join(phrases: [Text]) {
 
   if phrases.size > 0 { joined_is_join(phrases[..phrases.size - 1]) }
 }
+
+spec fn has_a_numbered_kind(labeled: Labeled, phrase: [u8]) -> Bool {
+  any part in labeled.outline.parts {
+    if phrase.starts_with("this ") {
+      phrase[5..] == part.kind.bytes
+    } else {
+      phrase.find_last(' ') is some(space) and phrase[..space] == part.kind.bytes
+    }
+  }
+}
