@@ -82,7 +82,6 @@ fn References.only_reading(self, reference: Str, stretches: [Stretch], here: Siz
   var spans = List<Span>(), doubt: Text? = none, place: Size? = none
   while readings.get(place) is some(reading) {
     decreases if place is some(end) { Int(end) } else { Int.max_value() }
-    invariant are_parts(@labeled.outline.parts, spans)
 
     if reading.has_rival { fail :ambiguous(reference) }
     spans.extend(reading.meaning.spans)

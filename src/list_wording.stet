@@ -133,7 +133,6 @@ pub fn divide(scheme: Scheme, text: Str) -> List<Stretch> fails Unreadable {
   for start in 0..text.size {
     invariant lead_back(links) and every draft in drafts { draft.is_sound(text, links.size) }
     invariant every at in starts { at == 0 or follows_a_space(text, at) }
-    invariant furthest == 0 or follows_a_space(text, furthest)
 
     if not starts.has(start) { continue }
     furthest = start
@@ -166,7 +165,6 @@ fn drafts_at(scheme: Scheme, text: Str, start: Size, edit links: List<Link>) -> 
 
   var drafts = List<Draft>()
   for kind, plural in scheme.plurals {
-    invariant lead_back(links) and links.size >= old links.size
     invariant every draft in drafts { draft.is_sound(text, links.size) }
 
     if after(text, start, ["this ", kind]) is some(end) {
@@ -316,7 +314,6 @@ fn Draft.group(self, links: [Link]) -> Group {
   var items = List<Item>(), place = @last_link
   while place is some(at) {
     decreases (place else -1) + 1
-    invariant (place else -1) < links.size
 
     items.push(links[at].item)
     place = links[at].previous

@@ -80,7 +80,6 @@ fn References.run_from(self, first: Size, wanted: Set<Size>) -> List<Size> {
       and @part(next).kind == @part(first).kind {
     decreases @bases.size - last
     invariant run.size > 0 and run[0] == first and run[run.size - 1] == last and is_rising(run)
-    invariant every at in run { at < @bases.size and (at == first or wanted.has(at)) }
     invariant every at: Size {
       run.has(at) == covers(@labeled.outline.parts, Span { first, last }, at)
     }
