@@ -104,6 +104,12 @@ test "a scheme may give its own plural" {
   expect worded(manual, "tools spares fuses") == "sections 1.1 to 1.3 of chapter 1"
 }
 
+test "a plural may be its own kind" {
+  scheme = Scheme([Counter { kinds: ["series"] }], plurals: Map.of_pairs([("series", "series")]))
+  numbers = Numbering.of_rows(scheme, rows("series old\nseries new"))
+  expect worded(numbers, "old new") == "series 1 and 2"
+}
+
 test "labels that spell \"and\", \"of\", \"or\" and \"to\" read back" {
   scheme = Scheme([Counter { kinds: ["item"], style: :lower_letters }])
   items = List.filled_by(1100, n => Row { id: "{n + 1}", kind: "item", depth: 0 })
