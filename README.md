@@ -31,7 +31,7 @@ demo/main.stet does the same with a tree type of its own, and prints both editio
 
 | Call | What it does |
 |-|-|
-| `Scheme(counters, unnumbered, document)` | Checks the counters. `unnumbered` lists the kinds that get no label, and `document` is what references call the whole, by default "this document". Neither that name nor a numbered kind can be blank. |
+| `Scheme(counters, unnumbered, document, plurals)` | Checks the counters. `unnumbered` lists the kinds that get no label, and `document` is what references call the whole, by default "this document". Neither that name nor a numbered kind can be blank. `plurals` maps a kind to its plural, if that doesn't just add "s". |
 | `Numbering(scheme, roots, frozen)` | Numbers your own tree, whose type `is Tree`, with `id`, `kind` and `children`. Ids have to be unique. |
 | `Numbering.of_rows(scheme, rows, frozen)` | The same for rows in reading order. A row's parent is the nearest earlier one of smaller depth. |
 | `label(id)` | The whole label, such as `4(2)(b)`. |
@@ -39,8 +39,10 @@ demo/main.stet does the same with a tree type of its own, and prints both editio
 | `labels()` | Every label by its id. Pass all or some of them as `frozen` for the next edition. |
 | `cite(target, from)` | Words a reference. Leave out `from` for a reader who's outside every node, as in a covering letter. |
 | `resolve(reference, from)` | Returns the id that a reference means there, or fails if it has no meaning or several. |
+| `cite_all(targets, from, conjunction)` | Words one reference to several targets. The conjunction is `:all_of` for "and" (the default), or `:any_of` for "or". |
+| `resolve_all(reference, from)` | Returns the ids that a list means there, in reading order and each once. If an item has no meaning or several, the failure quotes it. |
 
-Failures are a `SchemeError`, an `OutlineError`, a `FrozenError` or a `ReferenceError`, and each prints as a sentence.
+Failures are a `SchemeError`, an `OutlineError`, a `FrozenError`, a `ReferenceError` or `NoTargets`, and each prints as a sentence.
 
 ## Counters
 | Field | Meaning |
@@ -80,16 +82,33 @@ In "X of Y", Y may be any numbered node around X, as far out as the scope that X
 
 `cite` never adds a Part that the reader can do without. After "of" it names the scope that the label starts in, or if that leaves a dotted or dashed label in doubt, the outermost node that the label is built on which settles it.
 
+## Lists and ranges
+| To | From | Wording |
+|-|-|-|
+| 9, 2, 5, 4 and 6 | outside | clauses 2, 4 to 6 and 9 |
+| 4 and 5, with `:any_of` | outside | clause 4 or 5 |
+| 4, 5 and 6, where there's a 4A | outside | clauses 4, 5 and 6 |
+| 4(2)(a), (b) and (c) | 1 | clauses 4(2)(a) to (c) |
+| 5, 6, 7 and 8 | 5 | this clause, and clauses 6 to 8 |
+| 4, and a Schedule's three clauses | 1 | clause 4, and clauses 1 to 3 of Schedule 1 |
+
+Three or more targets of one kind make a *range* if they follow one another in their series and scope, though "this clause" never begins one. Each range or other target is an *item*, worded as `cite` words its first node. Items go in reading order, and neighbors with the same kind and "of" part make a *group*, which says those once. A group of several nodes is plural, unless it has "or" and no range. A comma goes before the last group's "and" or "or" if any group has several nodes or an "of".
+
+`resolve_all` takes a kind in the singular or the plural, and items joined by a comma, "and", "or", or a comma and either word. Each kind begins a group, and an "of" part ends it and names one node or the document. Each label is read as it would be alone, so "clauses 4(2)(a) and (c)" has no match. A range's end is a short label in its first node's series and scope, or else is read like any other label. It has to be a later node of the same kind, series and scope, and the range covers every such node from one end to the other. So "Theorems 1 to 5" leaves out Lemma 2.
+
 ## Limits
 - (aa) is the 27th letter, and not an insertion after (a) as in UK statutes. So freezing (a), (aa) and (b) is refused as out of order.
 - A counter restarts only in a numbered kind, and not in one that has no label, such as a definition.
 - A numbered kind can't contain the word "of" or "this", so "Statement of Work" is refused. The document's name can't look like a reference, so "Rule Book" is refused where Rule is a numbered kind. "the Rule Book" is fine.
+- A plural can't be blank, contain the word "of" or "this", be given for a kind that isn't numbered, or equal another numbered kind or its plural. It may equal its own kind.
+- Names may hold "and", "or", "to" and commas. But if odd names or labels let a list be read in two ways, `cite_all` and `resolve_all` both refuse it as ambiguous. That happens to "clauses 1 and 2 of Schedule 1 or clause 2" if the document is called "Schedule 1 or clause 2". If one of the two ways is a single reference that `resolve` reads, `resolve_all` gives that node, and only `cite_all` refuses.
 
 ## What's proved and what's tested
 The claims are on the public calls, in numbering.stet and src/scheme.stet. The rules that they name are in src/rows.stet for scopes and labels, src/spelling.stet for numerals, src/reading.stet for what a reference means, and src/phrasing.stet for how one is worded.
 
 **Proved,** for every scheme, list of rows and set of frozen labels:
 - A scheme is never accepted if its document's name or a numbered kind is blank.
+- In a scheme that's accepted, each numbered kind has the plural that it was given, or else adds "s", and the plurals keep the limits above.
 - Rows are refused with an `OutlineError` exactly when an id is repeated or a kind is unknown. Otherwise each node's series and scope are the ones described above.
 - `labels` and `label` agree, and have a label for each numbered node and no other. `labels` is in reading order. Each label is a number in its counter's style and form, after the label of its scope unless it's plain.
 - In one series and scope, labels increase in reading order, and no two nodes share a label or a short label. A short label is the whole label, except that a bracketed one leaves out its scope's.
@@ -99,18 +118,24 @@ The claims are on the public calls, in numbering.stet and src/scheme.stet. The r
 - `cite` words a reference to any numbered node from any node, or from outside, and `resolve` takes it back to its target from there. The wording ends at the first phrase whose label is clear to its reader, and each "of" names the scope that the label starts in, or else the outermost node that the label is built on which settles it.
 - `resolve` returns what a reader would find by trying src/reading.stet's rules on every node. It fails if any phrase, inner or outer, has no meaning or several.
 - In "X of Y", the node that X is taken to mean is inside Y. So naming the wrong Part never finds the clause (src/reading.stet).
-- `of_rows`, `labels`, `short_label`, `cite` and `resolve` never panic, unless memory runs out.
+- The ranges and other items that `cite_all` chooses cover exactly its targets (src/ranges.stet). That they're as long as they can be, and how they're worded, is only tested.
+- `cite_all` words one target just as `cite` does. It fails if it has no targets, or an id that `cite` would refuse.
+- `resolve_all` gives just the node that `resolve` finds, if it finds one, and always gives numbered nodes in reading order, each once. Which nodes a list means is only tested.
+- `of_rows`, `labels`, `short_label`, `cite`, `resolve`, `cite_all` and `resolve_all` never panic, unless memory runs out.
 - `Numbering` on a tree gives just what `of_rows` gives for that tree's nodes in reading order, each at its depth. That's proved for a plain tree of records, and not for your own type's `id`, `kind` and `children`.
+
+**Checked on every call:** `cite_all` reads its list back, and refuses it unless it means exactly the targets. It's proved that no list is returned which `resolve_all` would read otherwise.
 
 **Only tested,** with examples and against a plain model on random schemes and editions:
 - That a new node among frozen ones takes the next whole number if it's free, and otherwise a suffix.
 - That a `FrozenError` names frozen labels which are refused by themselves, and gives `earlier` and `later` in reading order.
 - That no phrase of a reference can be left out without changing or blurring the one before it. A reference isn't always the shortest one that would do.
 - That published wordings stay good. A reference that resolves when "of" may name only a node's scope, or the scope that its label starts in, resolves to that same node.
+- That `cite_all` and `resolve_all` word and read lists as described above, and that `cite_all` refuses good targets only if their list has two readings.
 
 **Only tested with examples:**
 - That `Scheme` accepts a good scheme, and that a suffix may use every letter. It's proved that a scheme which it accepts has the counters that it was given.
 - Which suffix a new node gets.
 - Which case a failure is, apart from those of `resolve`, and its sentence and other details.
 
-test/large.stet runs wide, crowded and deep documents of 100,000 nodes or more, and dotted labels 2,000 deep, in about a second altogether. Numbering takes time in proportion to the nodes and their labels. A new label may be as long as the frozen ones beside it, plus a few letters. A reference takes up to its target's depth times that depth or the one at which it stands, and longer if many nodes of its kind have the same label.
+test/large.stet runs wide, crowded and deep documents of 100,000 nodes or more, dotted labels 2,000 deep, and lists of 100,000 items, in about three seconds altogether. Numbering takes time in proportion to the nodes and their labels. A new label may be as long as the frozen ones beside it, plus a few letters. A reference takes up to its target's depth times that depth or the one at which it stands, and longer if many nodes of its kind have the same label. A list takes about as long as its items would one by one, plus the nodes in its ranges. With odd names that let it be divided in many ways, it can take its length times its length.
