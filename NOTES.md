@@ -1,9 +1,8 @@
 # Notes
 
 ## Open questions about the spec
-- **What if a text is both a single reference and a list?** That takes odd names, such as the kinds "clause" and "clauses 1 and". The ticket says both that a reference which resolves today gives just that node, and that a list with two readings is refused. We let the single reference win, so that published wordings stay good. `resolve_all` gives that node, and `cite_all` refuses to word the list. The alternative is for `resolve_all` to refuse it too.
-- **Does a node of the same counter in another scope break a range?** We say no. Sections 1.1, 1.2 and 1.3 are "sections 1.1 to 1.3" even if there's a section 1.1.1, which that range doesn't cover. The alternative is to list them one by one.
-- **May "paragraph (a) of this clause" begin a range?** We say yes, since it has a label to put "to" after. Only a target that's itself called "this paragraph" can't.
+- **What if a capital would change what a reference means?** That takes a scheme which numbers both "part" and "Part", or the like. The ticket has part 1 begin a sentence as "Part 1", which already means another node, so it clashes with rules 6, 10 and 11. We keep the rules. "Part 1" means what it did, and `cite` and `cite_all` leave that wording as "part 1", even at the start of a sentence. The alternative is for them to fail as ambiguous.
+- **In such a scheme, may "Part 3" mean part 3 if there's no Part 3?** We say yes, since the ticket accepts the capital and no rule is against it. But a reference to a Part 3 that was deleted then finds part 3, where it used to have no match. The alternative is never to read a capital that spells another of the scheme's names.
 
 ## Rules that must always hold
 1. No two nodes in one series and scope share a label.
@@ -19,6 +18,8 @@
 11. A worded list reads back, from where it stands, as exactly its targets. A range never takes in a node that wasn't asked for.
 12. Lists change no label and no single reference. `resolve_all` gives just the node that `resolve` finds, if it finds one.
 13. A plural names one kind. A scheme is refused if a plural is blank, has the word "of" or "this", is given for a kind that isn't numbered, or equals another numbered kind or its plural.
+14. Unless the caller says that a reference begins a sentence, it has no capital but those that the scheme and the labels spell. If it does begin one, only its first letter may differ, and only from a to z.
+15. The capital never touches a label, so (a) doesn't become (A).
 
 ## Other rules
 - A node whose kind the scheme doesn't list is refused, and so is a kind that's listed twice.
@@ -33,7 +34,7 @@
 - After the suffix Y come YA and YB. Roman numerals write 4000 as MMMM.
 - A `:plain` label doesn't name its scope, so freezing it doesn't freeze that scope, and its node may move to another.
 - Frozen labels keep labels, and not wordings. A reference is worded afresh for each edition.
-- References are in English, and `resolve` wants their exact case and spacing. A label such as 4(2)(b) goes with the kind of its first part, so it's "clause 4(2)(b)" and not "paragraph 4(2)(b)".
+- References are in English, and `resolve` wants their exact case and spacing, except that the first letter of the whole text may be a capital. A label such as 4(2)(b) goes with the kind of its first part, so it's "clause 4(2)(b)" and not "paragraph 4(2)(b)".
 - A reference is refused if any of its phrases has two meanings, even if an inner phrase fits only one of them.
 - The brackets of a label may choose between two nodes that fit its first part. If chapter 1 holds two sections 1.1.1 and only one has a step (2), "section 1.1.1(2) of chapter 1" means that step. `cite` never relies on this.
 - "this" names only a numbered node, and can't be followed by "of".
@@ -44,6 +45,11 @@
 - A reference needn't be the shortest of all. `cite` keeps a phrase if the one before it would otherwise name another node, or would need its brackets to choose between two. So it says "section 1.1(2) of chapter 1" if an appendix has a section 1.1 too, even one with no step (2).
 - A numbered kind can't contain the word "of" or "this", and the document's name, or what follows its last "of", can't be a numbered kind and one more word, such as "Schedule 1", or "this" and such a kind. So the kind "Statement of Work" is refused, and so is the name "Rule Book" where Rule is a numbered kind.
 - The rules for plurals cover those that are made by adding "s". So a scheme that numbers both "note" and "notes" is refused, unless it gives "note" another plural.
+- A text is first read as it's written. Its capital is taken for the start of a sentence only if it has no match that way, so one that's ambiguous as written stays ambiguous. `resolve` doesn't take the capital if the text as written is a list that means something else, since rules 11 and 12 would then clash.
+- If odd names make a text both a single reference and a list, the single reference wins. `resolve_all` gives that node, and `cite_all` refuses to word the list.
+- A node of the same counter in another scope doesn't break a range. Sections 1.1, 1.2 and 1.3 are "sections 1.1 to 1.3" even if there's a section 1.1.1, which that range doesn't cover.
+- "paragraph (a) of this clause" may begin a range. Only a target that's itself called "this paragraph" can't.
 - In a list, the kind after "this" or "of" is singular.
 - A way of dividing a list counts as a reading only if each of its items has a meaning. Two such readings are ambiguous, even if they come to the same nodes.
 - A list's failure quotes the first item that has no meaning, or else the first that has several. It's written out with its group's kind and "of" part, as in "clause 10 of Schedule 1". Words that aren't an item at all come before either, and are quoted as they stand.
+- A failure that quotes a whole text, or its first item just as it stands, keeps the capital. An item that's written out has its kind as the scheme spells it, so "Clauses 4 and 10" fails with "clause 10". A list that `cite_all` refuses is quoted without the capital.
