@@ -20,16 +20,18 @@ pub spec fn are_in_reading_order(labeled: Labeled, ids: [Text]) -> Bool {
 // Returns the ids of the nodes that a list means in the node `from`, in reading order.
 pub fn References.resolve_all(self, reference: Str, from: Str?) -> List<Text> fails ReferenceError {
   spec place = part_at(@labeled, from)
-  claim succeeds == (is_place(@labeled, from) and (@locate_all(reference, place) succeeds))
+  claim succeeds
+    == (is_place(@labeled, from) and (@locate_all_in_sentence(reference, place) succeeds))
   claim if succeeds {
     every id: Text {
       result.has(id)
-        == (@labeled.outline.find(id) is some(at) and @locate_all(reference, place).has(at))
+        == (@labeled.outline.find(id) is some(at)
+          and @locate_all_in_sentence(reference, place).has(at))
     }
   }
 
   here = @standpoint(from)
-  found = @locate_all(reference, here)
+  found = @locate_all_in_sentence(reference, here)
   found.map(at => @part(at).id)
 }
 

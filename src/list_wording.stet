@@ -154,6 +154,12 @@ pub fn divide(scheme: Scheme, text: Str) -> List<Stretch> fails Unreadable {
   stretches
 }
 
+// Whether a text begins with a group, whatever comes after that.
+pub fn begins_with_group(scheme: Scheme, text: Str) -> Bool {
+  var links = List<Link>()
+  not drafts_at(scheme, text, 0, edit links).is_empty()
+}
+
 // Returns each group that could start here.
 fn drafts_at(scheme: Scheme, text: Str, start: Size, edit links: List<Link>) -> List<Draft> {
   from scheme, text

@@ -11,6 +11,7 @@
 //
 // Here, a `Size?` that stands for a place is the position of a part, or none for the document.
 
+import ./capital
 import ./counter { Form }
 import ./labels { Labeled, stem_label }
 import ./list_wording { Conjunction, Group, Item, Stretch }
@@ -19,7 +20,15 @@ import ./series { Series }
 import ./style
 import ./wording { chained, connective, is_one_phrase, last_connective, last_kind, pieces_of }
 
-part citing, reading, phrasing, ranges, list_citing, list_reading, proofs/citing, proofs/homes
+part citing
+part reading
+part phrasing
+part ranges
+part list_citing
+part list_reading
+part sentences
+part proofs/citing
+part proofs/homes
 
 pub type References {
   pub readonly labeled: Labeled,

@@ -247,9 +247,33 @@ pub fn manual_with_appendices() -> Numbering {
     """))
 }
 
+// Its kinds begin with a letter from a to z, or with something else.
+pub fn manual_with_symbols() -> Numbering {
+  kinds: List<Text> = ["appendix", "sub-rule", "§", "étape"]
+  two_of_each(kinds, plurals: Map.of_pairs([("appendix", "appendices")]))
+}
+
+// Two kinds differ only in their capital, and there's a part 4 but no Part 4.
+pub fn parts_of_two_sorts() -> Numbering {
+  scheme = Scheme([Counter { kinds: ["Part"] }, Counter { kinds: ["part"] }])
+  Numbering.of_rows(scheme, rows("""
+    Part P1
+      part p1
+      part p2
+    Part P2
+      part p3
+    Part P3
+    part p4
+    """))
+}
+
 // Two nodes of each kind, whose ids are their kinds and numbers.
-pub fn two_of_each(kinds: [Text], document: Str = "this document") -> Numbering {
-  scheme = Scheme(kinds.map(kind => Counter { kinds: [kind] }), document: document)
+pub fn two_of_each(
+  kinds: [Text],
+  document: Str = "this document",
+  plurals: Map<Text, Text> = Map(),
+) -> Numbering {
+  scheme = Scheme(kinds.map(kind => Counter { kinds: [kind] }), [], document, plurals)
   pairs = kinds.flat_map(kind => [1, 2].map(n => Row { id: "{kind}#{n}", kind, depth: 0 }))
   Numbering.of_rows(scheme, pairs)
 }
