@@ -7,9 +7,7 @@ import ./src/frozen as freezing
 import ./src/labels { Labeled, counting_gives_labels }
 import ./src/list_wording
 import ./src/outline { Outline, rules_agree, series_agree }
-import ./src/references {
-  References, are_in_reading_order, is_place, meaning_of, part_at, wording_of,
-}
+import ./src/references { References, are_in_reading_order, is_place, part_at, wording_of }
 import ./src/rows as rules {
   are_sound, includes, is_counted, is_document, is_numbered, share_a_series, unprinted_scope,
 }
@@ -180,14 +178,14 @@ pub fn Numbering.cite(self, target: Str, from: Str? = none) -> Text fails Refere
 }
 
 // Returns the id of the node that a reference means to someone who reads it in the node `from`, or
-// outside every node if that's none.
+// outside every node if that's none. Its first letter may be a capital, to begin a sentence.
 pub fn Numbering.resolve(self, reference: Str, from: Str? = none) -> Text fails ReferenceError {
   claim never panics
   claim terminates
   claim if not is_place(@labeled(), from) {
     fails :unknown_id(_)
   } else {
-    match meaning_of(@labeled(), reference.bytes, part_at(@labeled(), from)) {
+    match @references.meaning_in_sentence(reference, part_at(@labeled(), from)) {
       :one(at) => succeeds and @labeled().outline.find(result) == at
       :nothing => fails :no_match(_)
       :several => fails :ambiguous(_)
@@ -228,7 +226,8 @@ pub fn Numbering.cite_all(
 }
 
 // Returns the ids of the nodes that a list such as "clauses 2, 4 to 6 and 9" means, in reading
-// order and each once. If an item has no meaning or several, the failure quotes that item.
+// order and each once. If an item has no meaning or several, the failure quotes that item. The
+// first letter of the whole list may be a capital.
 pub fn Numbering.resolve_all(self, reference: Str, from: Str? = none) -> List<Text>
     fails ReferenceError {
   claim never panics

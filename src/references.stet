@@ -137,17 +137,17 @@ pub fn References.resolve(self, reference: Str, from: Str?) -> Text fails Refere
   claim if not is_place(@labeled, from) {
     fails :unknown_id(_)
   } else {
-    match meaning_of(@labeled, reference.bytes, part_at(@labeled, from)) {
+    match @meaning_in_sentence(reference, part_at(@labeled, from)) {
       :one(at) => succeeds and @labeled.outline.find(result) == at
       :nothing => fails :no_match(_)
       :several => fails :ambiguous(_)
     }
   }
 
-  @part(@locate(reference, @standpoint(from))).id
+  @part(@locate_in_sentence(reference, @standpoint(from))).id
 }
 
-// Returns the part that a reference means at a place.
+// Returns the part that a reference means at a place, just as it's written.
 fn References.locate(self, reference: Str, here: Size?) -> Size fails ReferenceError {
   require @has(:around(here))
 

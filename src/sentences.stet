@@ -5,6 +5,46 @@
 
 part of references
 
+// What a reference means to a reader who allows for a capital. Only the proofs use this.
+pub spec fn References.meaning_in_sentence(self, reference: Str, here: Size?) -> Meaning {
+  as_written = meaning_of(@labeled, reference.bytes, here)
+  if as_written != :nothing { return as_written }
+
+  lowered = capital.without(reference.bytes) else return :nothing
+  meaning = meaning_of(@labeled, lowered, here)
+  if meaning is :one(at) and @is_another_list(reference, at, here) { :nothing } else { meaning }
+}
+
+// Returns the part that a reference means at a place, where it may begin a sentence.
+fn References.locate_in_sentence(self, reference: Str, here: Size?) -> Size fails ReferenceError {
+  require @has(:around(here))
+
+  claim match @meaning_in_sentence(reference, here) {
+    :one(at) => succeeds and result == at and at < @bases.size
+    :nothing => fails :no_match(_)
+    :several => fails :ambiguous(_)
+  }
+
+  @locate(reference, here) catch :no_match(_) {
+    lowered = capital.removed(reference) else fail :no_match(reference)
+    at = @locate(lowered, here) catch e {
+      fail if e is :ambiguous(_) { :ambiguous(reference) } else { :no_match(reference) }
+    }
+
+    if @is_another_list(reference, at, here) { fail :no_match(reference) }
+    at
+  }
+}
+
+// Whether a text, just as it's written, is a list that could mean anything but this one part. With
+// the kinds "Note" and "notes", "Notes 1" is such a list, and it keeps that meaning.
+fn References.is_another_list(self, reference: Str, at: Size, here: Size?) -> Bool {
+  require @has(:around(here))
+
+  listed = @locate_all(reference, here) catch e { return e is not :no_match(_) }
+  listed != [at]
+}
+
 // Returns the parts that a list means at a place, where it may begin a sentence.
 fn References.locate_all_in_sentence(self, reference: Str, here: Size?) -> List<Size>
     fails ReferenceError {

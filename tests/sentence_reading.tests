@@ -9,6 +9,7 @@ test "a reference may begin with a capital" {
     ("This clause", "5"),
     ("Paragraph (b) of clause 4(2)", "4(2)(b)"),
   )
+  expect terms().resolve(reference, from: "5") == id
   expect terms().resolve_all(reference, from: "5") == [id]
 }
 
@@ -29,11 +30,13 @@ test "case matters everywhere else" {
     ("Clause 3 and Clause 4", "Clause 4"),
     ("Clauses 4 and 10", "clause 10"),
   )
+  expect terms().resolve(reference, from: "5") fails :no_match(whole) and whole == reference
   expect terms().resolve_all(reference, from: "5") fails :no_match(quoted) and quoted == item
 }
 
 test "only the first letter may be a capital, and only one from A to Z" {
   reference = each("Sub-Rule 1", "Étape 1")
+  expect manual_with_symbols().resolve(reference) fails :no_match(_)
   expect manual_with_symbols().resolve_all(reference) fails :no_match(_)
 }
 
@@ -55,12 +58,15 @@ test "a failure points past a capital, and doesn't respell the words that it quo
 
 test "a capital doesn't settle a doubt" {
   manual = manual_with_appendices()
+  expect manual.resolve("Section 1.1") fails :ambiguous("Section 1.1")
   expect manual.resolve_all("Section 1.1") fails :ambiguous("Section 1.1")
   expect manual.resolve_all("Sections 1.1 and 1.3") fails :ambiguous("section 1.1")
 }
 
 test "a text that has a meaning as it's written keeps it" {
   numbers = parts_of_two_sorts()
+  expect numbers.resolve("Part 1") == "P1"
+  expect numbers.resolve("Part 4") == "p4"
   expect numbers.resolve_all("Parts 1 to 3") == ["P1", "P2", "P3"]
   expect numbers.resolve_all("Parts 1 to 4") == ["p1", "p2", "p3", "p4"]
 }
@@ -73,5 +79,18 @@ test "a text that's ambiguous as it's written stays so" {
     Counter { kinds: ["note"], form: :dotted, restarts_in: ["chapter"] },
   ])
   numbers = Numbering.of_rows(scheme, rows("chapter a\n Note b\n note c\nappendix d\n Note e"))
+  expect numbers.resolve("Note 1.1") fails :ambiguous("Note 1.1")
   expect numbers.resolve_all("Note 1.1") fails :ambiguous("Note 1.1")
+}
+
+test "a list keeps its meaning, even if it's a single reference without its capital" {
+  numbers = two_of_each(["Clause", "clauses 1 and"])
+  expect numbers.cite_all(["Clause#1", "Clause#2"]) == "Clauses 1 and 2"
+  expect numbers.resolve_all("Clauses 1 and 2") == ["Clause#1", "Clause#2"]
+  expect numbers.resolve("Clauses 1 and 2") fails :no_match("Clauses 1 and 2")
+}
+
+test "a list that means the same node doesn't stop the capital" {
+  numbers = two_of_each(["series"], plurals: Map.of_pairs([("series", "Series")]))
+  expect numbers.resolve("Series 1") == "series#1"
 }
