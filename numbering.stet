@@ -163,18 +163,20 @@ pub fn Numbering.labels(self) -> Map<Text, Text> {
 }
 
 // Words a reference to `target` for someone who reads it in the node `from`, or outside every node
-// if that's none. It leaves out what that reader can tell from where they are.
-pub fn Numbering.cite(self, target: Str, from: Str? = none) -> Text fails ReferenceError {
+// if that's none. It leaves out what that reader can tell from where they are. If it
+// `begins_sentence`, a first letter from a to z is a capital, unless that would change its meaning.
+pub fn Numbering.cite(self, target: Str, from: Str? = none, begins_sentence: Bool = false) -> Text
+    fails ReferenceError {
   claim never panics
   claim terminates
   claim if succeeds { @resolve(result, from) == target }
   claim succeeds == (@label(target) is not none and is_place(@labeled(), from))
-  claim if succeeds {
+  claim if succeeds and not begins_sentence {
     @labeled().outline.find(target) is some(at)
       and result == wording_of(@labeled(), at, part_at(@labeled(), from))
   }
 
-  @references.cite(target, from)
+  @references.cite(target, from, begins_sentence)
 }
 
 // Returns the id of the node that a reference means to someone who reads it in the node `from`, or
@@ -197,11 +199,13 @@ pub fn Numbering.resolve(self, reference: Str, from: Str? = none) -> Text fails 
 
 // Words one reference to several targets, such as "clauses 2, 4 to 6 and 9". Their order and any
 // repeats don't matter. It fails as ambiguous if odd names or labels would give it two readings.
+// `begins_sentence` is as for `cite`.
 pub fn Numbering.cite_all(
   self,
   targets: [Text],
   from: Str? = none,
   conjunction: Conjunction = :all_of,
+  begins_sentence: Bool = false,
 ) -> Text fails ReferenceError | NoTargets {
   claim never panics
   claim terminates
@@ -212,8 +216,8 @@ pub fn Numbering.cite_all(
 
   // One target is worded as `cite` words it.
   claim if targets.size > 0 and every id in targets { id == targets[0] } {
-    succeeds == (@cite(targets[0], from) succeeds)
-      and if succeeds { result == @cite(targets[0], from) }
+    succeeds == (@cite(targets[0], from, begins_sentence) succeeds)
+      and if succeeds { result == @cite(targets[0], from, begins_sentence) }
   }
 
   // It reads back as exactly its targets.
@@ -222,7 +226,7 @@ pub fn Numbering.cite_all(
       and every id: Text { @resolve_all(result, from).has(id) == targets.has(id) }
   }
 
-  @references.cite_all(targets, from, conjunction)
+  @references.cite_all(targets, from, conjunction, begins_sentence)
 }
 
 // Returns the ids of the nodes that a list such as "clauses 2, 4 to 6 and 9" means, in reading

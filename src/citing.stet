@@ -2,10 +2,11 @@
 
 part of references
 
-pub fn References.cite(self, target: Str, from: Str?) -> Text fails ReferenceError {
+pub fn References.cite(self, target: Str, from: Str?, begins_sentence: Bool) -> Text
+    fails ReferenceError {
   claim if succeeds { @resolve(result, from) == target }
   claim succeeds == (@labeled.outline.find(target) is not none and is_place(@labeled, from))
-  claim if succeeds {
+  claim if succeeds and not begins_sentence {
     @labeled.outline.find(target) is some(at)
       and result == wording_of(@labeled, at, part_at(@labeled, from))
   }
@@ -15,7 +16,8 @@ pub fn References.cite(self, target: Str, from: Str?) -> Text fails ReferenceErr
   proof wording_reads_back(@labeled, at, here, none)
   phrases = @phrases(at, here)
   proof joined_is_join(phrases)
-  phrases.join(connective)
+  reference = phrases.join(connective)
+  if begins_sentence { @begin_sentence(reference, at, here) } else { reference }
 }
 
 fn References.target(self, id: Str) -> Size fails ReferenceError {

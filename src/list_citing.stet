@@ -8,16 +8,21 @@ NoTargets is Shown {
   fn text(self) -> Text { "a reference needs at least one target" }
 }
 
-pub fn References.cite_all(self, targets: [Text], from: Str?, conjunction: Conjunction) -> Text
-    fails ReferenceError | NoTargets {
+pub fn References.cite_all(
+  self,
+  targets: [Text],
+  from: Str?,
+  conjunction: Conjunction,
+  begins_sentence: Bool,
+) -> Text fails ReferenceError | NoTargets {
   claim (fails NoTargets) == targets.is_empty()
   claim if succeeds {
     is_place(@labeled, from) and every id in targets { @labeled.outline.find(id) is not none }
   }
 
   claim if targets.size > 0 and every id in targets { id == targets[0] } {
-    succeeds == (@cite(targets[0], from) succeeds)
-      and if succeeds { result == @cite(targets[0], from) }
+    succeeds == (@cite(targets[0], from, begins_sentence) succeeds)
+      and if succeeds { result == @cite(targets[0], from, begins_sentence) }
   }
 
   claim if succeeds {
@@ -28,14 +33,14 @@ pub fn References.cite_all(self, targets: [Text], from: Str?, conjunction: Conju
   wanted = @targets(targets)
   prove if wanted.size > 1 { wanted.has(wanted[0]) and wanted.has(wanted[1]) }
   if wanted.is_empty() { fail NoTargets {} }
-  if wanted.size == 1 { return @cite(targets[0], from) }
+  if wanted.size == 1 { return @cite(targets[0], from, begins_sentence) }
 
   here = @standpoint(from)
   reference = list_wording.write(@labeled.scheme, @groups(@spans(wanted, here), here), conjunction)
 
   // Only reading it shows whether odd names or labels give it another meaning.
   if @locate_all(reference, here) != wanted { fail :ambiguous(reference) }
-  reference
+  if begins_sentence { @begin_sentence_with_list(reference, wanted, here) } else { reference }
 }
 
 // Returns the parts that have these ids, in reading order and each once.

@@ -1,16 +1,40 @@
 // References that begin a sentence, and so may begin with a capital.
 //
 // A scheme may number both "part" and "Part". So a text is first read as it's written, and its
-// capital is only taken for the start of a sentence if it has no match that way.
+// capital is only taken for the start of a sentence if it has no match that way. A
+// wording is only given a capital if it still reads back as its targets.
 
 part of references
+
+// Returns a part's wording as it begins a sentence.
+fn References.begin_sentence(self, take reference: Text, target: Size, here: Size?) -> Text {
+  require @has(:around(here))
+
+  opening = capital.added(reference) else return reference
+  meant = @locate_in_sentence(opening, here) catch _ { return reference }
+  if meant == target { opening } else { reference }
+}
+
+// The same for a list of these parts.
+fn References.begin_sentence_with_list(
+  self,
+  take list: Text,
+  targets: [Size],
+  here: Size?,
+) -> Text {
+  require @has(:around(here))
+
+  opening = capital.added(list) else return list
+  meant = @locate_all_in_sentence(opening, here) catch _ { return list }
+  if meant == targets { opening } else { list }
+}
 
 // What a reference means to a reader who allows for a capital. Only the proofs use this.
 pub spec fn References.meaning_in_sentence(self, reference: Str, here: Size?) -> Meaning {
   as_written = meaning_of(@labeled, reference.bytes, here)
   if as_written != :nothing { return as_written }
 
-  lowered = capital.without(reference.bytes) else return :nothing
+  lowered = capital.without_capital(reference.bytes) else return :nothing
   meaning = meaning_of(@labeled, lowered, here)
   if meaning is :one(at) and @is_another_list(reference, at, here) { :nothing } else { meaning }
 }
