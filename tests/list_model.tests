@@ -3,7 +3,7 @@
 
 import numbering { Conjunction, Counter, Numbering, Row, Scheme }
 import random { Rng }
-import ./model { Model, random_counters }
+import ./model { Model, capitalized, random_counters }
 import ./reader { dotted }
 
 // A document, and a place in it where lists stand.
@@ -15,7 +15,7 @@ fn desk_in(model: Model, document: Str, frozen: Map<Text, Text>, edit rng: Rng) 
 }
 
 // Siblings tend to be of one kind, so that there are ranges.
-fn runs_of(kinds: [Text], size: Int, edit rng: Rng) -> List<Row> {
+pub fn runs_of(kinds: [Text], size: Int, edit rng: Rng) -> List<Row> {
   var rows = List<Row>(), depth = 0
   while rows.size < size {
     kind = kinds[rng.below(kinds.size)]
@@ -249,11 +249,14 @@ test "a list is worded as the slow writer would, and reads back as its targets" 
   if desk.model.parts().is_empty() { return }
   for conjunction in Conjunction.all {
     targets = desk.some_targets(edit rng)
-    reference = desk.numbers.cite_all(targets.map(at => desk.id(at)), desk.from, conjunction)
+    ids = targets.map(at => desk.id(at))
+    reference = desk.numbers.cite_all(ids, desk.from, conjunction)
     word = if conjunction == :any_of { "or" } else { "and" }
     expect reference == desk.write(Set.of(targets).keys().sorted(), word)
     expect desk.actual(reference) == desk.listed(targets)
     expect desk.expected(reference) == desk.listed(targets)
+    expect desk.numbers.cite_all(ids, desk.from, conjunction, begins_sentence: true)
+      == capitalized(reference)
   }
 }
 
@@ -314,6 +317,8 @@ test "a careless list is read, or refused, just as the slow reader would" (seed:
   if desk.model.parts().is_empty() { return }
   for _ in 0..4 {
     text = desk.careless(edit rng)
-    expect desk.actual(text) == desk.expected(text)
+    expected = desk.expected(text)
+    expect desk.actual(text) == expected
+    expect desk.actual(capitalized(text)) == expected
   }
 }

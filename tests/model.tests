@@ -29,6 +29,11 @@ pub fn random_counters(edit rng: Rng) -> List<Counter> {
   counters
 }
 
+pub fn capitalized(text: Str) -> Text {
+  first = text.first_bytes(1)
+  first.upper_ascii() + text[first.size..]
+}
+
 // A document that tends to go deeper, with depths that skip and may be negative.
 pub fn Model.deep(edit rng: Rng, size: Int) -> Model {
   var model = Model { counters: random_counters(edit rng), rows: [] }, depth = rng.below(5) - 2

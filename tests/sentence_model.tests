@@ -1,0 +1,127 @@
+// Compares capitals with a slow model, on random schemes whose names differ only in their case.
+//
+// To read a text just as it's written, the model asks a twin of the document that has no capitals
+// at all, since each is spelled another way there: "Part" is "^part".
+
+import numbering { Conjunction, Counter, Numbering, ReferenceError, Row, Scheme }
+import random { Rng }
+import ./list_model { runs_of }
+import ./model { capitalized }
+
+const odd_kinds: List<Text> = ["A", "As", "B", "cs", "C", "This", "a 1 and b", "bs 1 and", "A 1, b"]
+
+type Twins { numbers: Numbering, twin: Numbering, from: Text? }
+
+fn respelled(text: Str) -> Text {
+  text.char_list().map(c => if c is 'A'..='Z' { "^{c.lower_ascii()}" } else { "{c}" }).join("")
+}
+
+fn numbered(counters: [Counter], rows: [Row], spell: fn(Str) -> Text) -> Numbering {
+  scheme = Scheme(counters.map(counter => Counter {
+    kinds: counter.kinds.map(kind => spell(kind)),
+    restarts_in: counter.restarts_in.map(kind => spell(kind)),
+  }))
+
+  Numbering.of_rows(scheme, rows.map(row => Row { ..row, kind: spell(row.kind) }))
+}
+
+fn twins(edit rng: Rng) -> Twins {
+  var kinds = ["a", "b"].map(kind => "{kind}") + odd_kinds.filter(_ => rng.below(2) == 0)
+
+  // A scheme can't number both a kind and its plural.
+  if kinds.has("As") { kinds.retain(kind => kind != "A") }
+  counters = kinds.map(kind => Counter {
+    kinds: [kind],
+    restarts_in: kinds[..2].filter(_ => rng.below(4) == 0),
+  })
+
+  rows = runs_of(kinds + kinds[..2], 24, edit rng)
+  Twins {
+    numbers: numbered(counters, rows, kind => "{kind}"),
+    twin: numbered(counters, rows, kind => respelled(kind)),
+    from: rows.get(rng.below(rows.size + 1))?.id,
+  }
+}
+
+fn verdict(failure: ReferenceError) -> Text {
+  match failure {
+    :no_match(_) => "no match"
+    :ambiguous(_) => "ambiguous"
+    else => "{failure}"
+  }
+}
+
+fn one(numbers: Numbering, text: Str, from: Str?) -> Text {
+  numbers.resolve(text, from) catch e { verdict(e) }
+}
+
+fn all(numbers: Numbering, text: Str, from: Str?) -> Text {
+  numbers.resolve_all(text, from).join(" ") catch e { verdict(e) }
+}
+
+fn lowered(text: Str) -> Text { text[..1].lower_ascii() + text[1..] }
+
+fn Twins.expected_all(self, text: Str) -> Text {
+  as_written = all(@twin, respelled(text), @from)
+  if as_written == "no match" { all(@twin, respelled(lowered(text)), @from) } else { as_written }
+}
+
+fn Twins.expected_one(self, text: Str) -> Text {
+  as_written = one(@twin, respelled(text), @from)
+  if as_written != "no match" { return as_written }
+  meant = one(@twin, respelled(lowered(text)), @from)
+  if meant == "ambiguous" or meant == @expected_all(text) { meant } else { "no match" }
+}
+
+// One node or a few, in reading order.
+fn Twins.some_targets(self, edit rng: Rng) -> List<Text> {
+  ids = @numbers.labels().keys()
+  ids[rng.below(ids.size)..].first_items(1 + rng.below(4))
+}
+
+test "a reference gets its capital unless that would be misread, and reads back" (seed: u64) {
+  var rng = random.new(seed)
+  both = twins(edit rng)
+  for conjunction in Conjunction.all {
+    targets = both.some_targets(edit rng)
+    plain = both.numbers.cite_all(targets, both.from, conjunction) catch :ambiguous(_) {
+      expect both.twin.cite_all(targets, both.from, conjunction) fails :ambiguous(_)
+      expect both.numbers.cite_all(targets, both.from, conjunction, true) fails :ambiguous(_)
+      continue
+    }
+
+    expect respelled(plain) == both.twin.cite_all(targets, both.from, conjunction)
+
+    wanted = targets.join(" ")
+    meant = if targets.size == 1 {
+      both.expected_one(capitalized(plain))
+    } else {
+      both.expected_all(capitalized(plain))
+    }
+
+    opening = both.numbers.cite_all(targets, both.from, conjunction, begins_sentence: true)
+    expect opening == if meant == wanted { capitalized(plain) } else { plain }
+    expect all(both.numbers, opening, both.from) == wanted
+  }
+}
+
+test "a text with stray capitals is read, or refused, just as the model would" (seed: u64) {
+  var rng = random.new(seed)
+  both = twins(edit rng)
+  for _ in 0..8 {
+    plain = both.numbers.cite_all(both.some_targets(edit rng), both.from) catch :ambiguous(list) {
+      list
+    }
+
+    words = plain.split(' ').map(word => match rng.below(12) {
+      0 => capitalized(word)
+      1 => lowered(word)
+      else => "{word}"
+    })
+
+    for text in [words.join(" "), capitalized(words.join(" "))] {
+      expect one(both.numbers, text, both.from) == both.expected_one(text)
+      expect all(both.numbers, text, both.from) == both.expected_all(text)
+    }
+  }
+}
