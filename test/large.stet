@@ -153,6 +153,24 @@ fn many_groups() {
   confirm("the groups read back", numbers.resolve_all(reference) == clauses)
 }
 
+// The longest reference and the longest list each begin a sentence, which reads them back.
+fn sentences() {
+  items = List.filled_by(size, depth => Row { id: "{depth}", kind: "item", depth })
+  nested = Numbering.of_rows(scheme(), items)
+  deepest = nested.cite("{size - 1}", begins_sentence: true)
+  confirm("one capital", deepest == "Item 1" + " of item 1".repeat(size - 1))
+  confirm("the deepest item reads back", nested.resolve(deepest) == "{size - 1}")
+
+  clauses = List.filled_by(2 * size, n => Row { id: "{n}", kind: "clause", depth: 0 })
+  numbers = Numbering.of_rows(scheme(), clauses)
+  odd = numbers.cite_all(ids(size, 2), begins_sentence: true)
+  confirm("a list with a capital", odd.starts_with("Clauses 1, 3, "))
+  confirm("that list reads back", numbers.resolve_all(odd) == ids(size, 2))
+
+  found = numbers.resolve_all("{odd} or 0") catch :no_match("clause 0") { [] }
+  confirm("its last item is at fault", found.is_empty())
+}
+
 fn main() {
   wide()
   crowded()
@@ -162,4 +180,5 @@ fn main() {
   in_parts()
   long_lists()
   many_groups()
+  sentences()
 }
