@@ -7,7 +7,9 @@ import ./src/frozen as freezing
 import ./src/labels { Labeled, counting_gives_labels }
 import ./src/list_wording
 import ./src/outline { Outline, rules_agree, series_agree }
-import ./src/references { References, are_in_reading_order, is_place, part_at, wording_of }
+import ./src/references {
+  References, are_in_reading_order, is_opening, is_place, part_at, wording_of,
+}
 import ./src/rows as rules {
   are_sound, includes, is_counted, is_document, is_numbered, share_a_series, unprinted_scope,
 }
@@ -176,6 +178,15 @@ pub fn Numbering.cite(self, target: Str, from: Str? = none, begins_sentence: Boo
       and result == wording_of(@labeled(), at, part_at(@labeled(), from))
   }
 
+  claim if succeeds and begins_sentence {
+    @labeled().outline.find(target) is some(at)
+      and is_opening(
+        @labeled(),
+        wording_of(@labeled(), at, part_at(@labeled(), from)),
+        result.bytes,
+      )
+  }
+
   @references.cite(target, from, begins_sentence)
 }
 
@@ -218,6 +229,18 @@ pub fn Numbering.cite_all(
   claim if targets.size > 0 and every id in targets { id == targets[0] } {
     succeeds == (@cite(targets[0], from, begins_sentence) succeeds)
       and if succeeds { result == @cite(targets[0], from, begins_sentence) }
+  }
+
+  // Beginning a sentence changes no more than its first letter, and never makes it fail.
+  claim if begins_sentence {
+    succeeds == (@references.cite_all(targets, from, conjunction, false) succeeds)
+      and if succeeds {
+        is_opening(
+          @labeled(),
+          @references.cite_all(targets, from, conjunction, false).bytes,
+          result.bytes,
+        )
+      }
   }
 
   // It reads back as exactly its targets.

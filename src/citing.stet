@@ -11,6 +11,11 @@ pub fn References.cite(self, target: Str, from: Str?, begins_sentence: Bool) -> 
       and result == wording_of(@labeled, at, part_at(@labeled, from))
   }
 
+  claim if succeeds and begins_sentence {
+    @labeled.outline.find(target) is some(at)
+      and is_opening(@labeled, wording_of(@labeled, at, part_at(@labeled, from)), result.bytes)
+  }
+
   at = @target(target)
   here = @standpoint(from)
   proof wording_reads_back(@labeled, at, here, none)

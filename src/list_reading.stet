@@ -43,6 +43,14 @@ fn References.locate_all(self, reference: Str, here: Size?) -> List<Size> fails 
     is_rising(result) and every at in result { at < @bases.size }
   }
 
+  // A capital that spells no name has no match as it's written.
+  claim if capital.without_capital(reference.bytes) is not none
+      and not begins_with_name(@labeled.scheme, reference.bytes) {
+    fails :no_match(_)
+  }
+
+  proof capital_alone_means_nothing(@labeled, reference.bytes, here)
+
   // What has a meaning as a single reference keeps it, even if odd names make it a list too.
   single: Size? = @locate(reference, here) catch _ { none }
   if single is some(at) { return [at] }

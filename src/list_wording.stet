@@ -120,6 +120,17 @@ spec fn Draft.is_sound(self, text: Str, link_count: Int) -> Bool {
     and if @next is some(next) { @start < next and follows_a_space(text, next) }
 }
 
+// Whether a text begins with a numbered kind or its plural, just as the scheme spells it.
+pub spec fn begins_with_name(scheme: Scheme, text: [u8]) -> Bool {
+  any kind, plural in scheme.plurals {
+    text.starts_with(kind.bytes + [' ']) or text.starts_with(plural.bytes + [' '])
+  }
+}
+
+spec fn could_begin_list(scheme: Scheme, text: Str) -> Bool {
+  text.bytes.starts_with("this ") or begins_with_name(scheme, text.bytes)
+}
+
 // Returns each group that's part of some way to divide the whole text, in the order of their
 // starts. With ordinary names, there's only one way.
 pub fn divide(scheme: Scheme, text: Str) -> List<Stretch> fails Unreadable {
@@ -129,10 +140,14 @@ pub fn divide(scheme: Scheme, text: Str) -> List<Stretch> fails Unreadable {
     every stretch in result { stretch.is_sound() }
   }
 
+  claim if succeeds { could_begin_list(scheme, text) }
+
   var links = List<Link>(), drafts = List<Draft>(), starts = Set<Size>.of([0]), furthest = 0
   for start in 0..text.size {
     invariant lead_back(links) and every draft in drafts { draft.is_sound(text, links.size) }
     invariant every at in starts { at == 0 or follows_a_space(text, at) }
+    invariant could_begin_list(scheme, text)
+      or (drafts.is_empty() and every at in starts { at == 0 })
 
     if not starts.has(start) { continue }
     furthest = start
@@ -168,10 +183,12 @@ fn drafts_at(scheme: Scheme, text: Str, start: Size, edit links: List<Link>) -> 
 
   claim lead_back(links) and links.size >= old links.size
   claim every draft in result { draft.is_sound(text, links.size) }
+  claim if start == 0 and result.size > 0 { could_begin_list(scheme, text) }
 
   var drafts = List<Draft>()
   for kind, plural in scheme.plurals {
     invariant every draft in drafts { draft.is_sound(text, links.size) }
+    invariant if start == 0 and drafts.size > 0 { could_begin_list(scheme, text) }
 
     if after(text, start, ["this ", kind]) is some(end) {
       for next in sequels(text, end) {
@@ -292,9 +309,18 @@ fn after_joiners(text: Str, at: Size) -> List<Size> {
 fn after(text: Str, start: Size, words: [Str]) -> Size? {
   claim if result is some(end) { end == start + words.sum(word => word.size) }
   claim if result is some(end) and words is [word] { text.bytes.slice(start, end) == word.bytes }
+  claim if result is some(end) and words is [first, second] {
+    text.bytes.slice(start, end) == first.bytes + second.bytes
+  }
 
   var at = start
-  for word in words {
+  for done, word in words {
+    invariant if done == 0 { at == start }
+    invariant if done == 1 { text.bytes.slice(start, at) == words[0].bytes }
+    invariant if done == 2 {
+      text.bytes.slice(start, at) == words[0].bytes + words[1].bytes
+    }
+
     if not (try text.bytes.slice(at, text.size)).starts_with(word) { return none }
     at += word.size
   }

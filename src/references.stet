@@ -14,21 +14,14 @@
 import ./capital
 import ./counter { Form }
 import ./labels { Labeled, stem_label }
-import ./list_wording { Conjunction, Group, Item, Stretch }
+import ./list_wording { Conjunction, Group, Item, Stretch, begins_with_name }
 import ./outline { Part, encloses, enclosing_is_transitive }
 import ./series { Series }
 import ./style
 import ./wording { chained, connective, is_one_phrase, last_connective, last_kind, pieces_of }
 
-part citing
-part reading
-part phrasing
-part ranges
-part list_citing
-part list_reading
-part sentences
-part proofs/citing
-part proofs/homes
+part citing, reading, phrasing, ranges, list_citing, list_reading, sentences
+part proofs/citing, proofs/homes, proofs/sentences
 
 pub type References {
   pub readonly labeled: Labeled,

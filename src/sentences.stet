@@ -6,11 +6,23 @@
 
 part of references
 
+// A sentence changes a wording's first letter and nothing else. It only goes without its capital if
+// that would make it begin with one of the scheme's own names. Only the proofs use this.
+pub spec fn is_opening(labeled: Labeled, plain: [u8], opening: [u8]) -> Bool {
+  capitalized = capital.with_capital(plain) else return opening == plain
+  opening == capitalized or (opening == plain and begins_with_name(labeled.scheme, capitalized))
+}
+
 // Returns a part's wording as it begins a sentence.
 fn References.begin_sentence(self, take reference: Text, target: Size, here: Size?) -> Text {
   require @has(:around(here))
 
+  claim if meaning_of(@labeled, (old reference).bytes, here) == :one(target) {
+    is_opening(@labeled, (old reference).bytes, result.bytes)
+  }
+
   opening = capital.added(reference) else return reference
+  proof capital_alone_means_nothing(@labeled, opening.bytes, here)
   meant = @locate_in_sentence(opening, here) catch _ { return reference }
   if meant == target { opening } else { reference }
 }
@@ -23,6 +35,10 @@ fn References.begin_sentence_with_list(
   here: Size?,
 ) -> Text {
   require @has(:around(here))
+
+  claim if (@locate_all(old list, here) succeeds) and @locate_all(old list, here) == targets {
+    is_opening(@labeled, (old list).bytes, result.bytes)
+  }
 
   opening = capital.added(list) else return list
   meant = @locate_all_in_sentence(opening, here) catch _ { return list }

@@ -1,0 +1,87 @@
+// A capital is never a label's, and it's only in doubt if it spells one of the scheme's names.
+
+part of references
+
+// The first letter of a wording belongs to "this" or to a kind, so a capital never touches a label.
+pub proof fn wording_begins_with_a_word(labeled: Labeled, at: Size, here: Size?) {
+  require at < labeled.labels.size
+
+  spec kind = kind_of(labeled, head_of(labeled, at, here))
+  claim wording_of(labeled, at, here).starts_with("this ")
+    or (kind.size > 0 and wording_of(labeled, at, here).starts_with(kind + [' ']))
+}
+
+// As it's written, such a text can only fail. If it fails as ambiguous, that's for a later phrase.
+proof fn capital_alone_means_nothing(labeled: Labeled, text: [u8], here: Size?) {
+  claim if capital.without_capital(text) is some(lowered)
+      and not begins_with_name(labeled.scheme, text) {
+    fails_alike(meaning_of(labeled, text, here), meaning_of(labeled, lowered, here))
+  }
+
+  lowered = capital.without_capital(text) else return
+  if begins_with_name(labeled.scheme, text) { return }
+  ending = connective.bytes + labeled.scheme.document.bytes
+  prove text.ends_with(ending) == lowered.ends_with(ending)
+  if text.ends_with(ending) {
+    size = text.size - ending.size
+    first_phrase_means_nothing(labeled, text[..size], lowered[..size], :within(none))
+  } else {
+    first_phrase_means_nothing(labeled, text, lowered, :around(here))
+  }
+}
+
+spec fn fails_alike(as_written: Meaning, lowered: Meaning) -> Bool {
+  as_written == :nothing or (as_written == :several and lowered == :several)
+}
+
+proof fn first_phrase_means_nothing(labeled: Labeled, chain: [u8], lowered: [u8], search: Search) {
+  require capital.without_capital(chain) == lowered, not begins_with_name(labeled.scheme, chain)
+  decreases chain.size
+
+  claim fails_alike(chain_meaning(labeled, chain, search), chain_meaning(labeled, lowered, search))
+
+  prove every at in 0..chain.size {
+    appears_at(chain, connective.bytes, at) == appears_at(lowered, connective.bytes, at)
+  }
+
+  prove last_connective(chain) == last_connective(lowered)
+
+  if last_connective(chain) is some(cut) {
+    prove cut > 0 and chain[cut + connective.size..] == lowered[cut + connective.size..]
+    if phrase_meaning(labeled, chain[cut + connective.size..], search) is :one(outer) {
+      first_phrase_means_nothing(labeled, chain[..cut], lowered[..cut], :within(outer))
+    }
+  } else if phrase_meaning(labeled, chain, search) != :nothing {
+    if chain.find_last(' ') is some(space) {
+      prove every at in 0..labeled.labels.size {
+        not leads_to(labeled, chain[..space], pieces_of(chain[space + 1..]), search, at)
+      } by {
+        leads_from_a_numbered_kind(
+          labeled,
+          chain[..space],
+          pieces_of(chain[space + 1..]),
+          search,
+          at,
+        )
+      }
+    }
+  }
+}
+
+proof fn leads_from_a_numbered_kind(
+  labeled: Labeled,
+  kind: [u8],
+  labels: [[u8]],
+  search: Search,
+  at: Int,
+) {
+  decreases labels.size
+
+  claim if leads_to(labeled, kind, labels, search, at) {
+    any name, _ in labeled.scheme.plurals { name.bytes == kind }
+  }
+
+  if labels.size > 1 and home_of(labeled, at) is some(outer) {
+    leads_from_a_numbered_kind(labeled, kind, labels[..labels.size - 1], search, outer)
+  }
+}
