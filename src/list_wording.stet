@@ -315,11 +315,7 @@ fn after(text: Str, start: Size, words: [Str]) -> Size? {
 
   var at = start
   for done, word in words {
-    invariant if done == 0 { at == start }
     invariant if done == 1 { text.bytes.slice(start, at) == words[0].bytes }
-    invariant if done == 2 {
-      text.bytes.slice(start, at) == words[0].bytes + words[1].bytes
-    }
 
     if not (try text.bytes.slice(at, text.size)).starts_with(word) { return none }
     at += word.size

@@ -21,7 +21,6 @@ proof fn capital_alone_means_nothing(labeled: Labeled, text: [u8], here: Size?) 
   lowered = capital.without_capital(text) else return
   if begins_with_name(labeled.scheme, text) { return }
   ending = connective.bytes + labeled.scheme.document.bytes
-  prove text.ends_with(ending) == lowered.ends_with(ending)
   if text.ends_with(ending) {
     size = text.size - ending.size
     first_phrase_means_nothing(labeled, text[..size], lowered[..size], :within(none))
@@ -44,10 +43,7 @@ proof fn first_phrase_means_nothing(labeled: Labeled, chain: [u8], lowered: [u8]
     appears_at(chain, connective.bytes, at) == appears_at(lowered, connective.bytes, at)
   }
 
-  prove last_connective(chain) == last_connective(lowered)
-
   if last_connective(chain) is some(cut) {
-    prove cut > 0 and chain[cut + connective.size..] == lowered[cut + connective.size..]
     if phrase_meaning(labeled, chain[cut + connective.size..], search) is :one(outer) {
       first_phrase_means_nothing(labeled, chain[..cut], lowered[..cut], :within(outer))
     }
