@@ -31,9 +31,22 @@ pub fn References.cite_all(
   }
 
   wanted = @targets(targets)
+
+  // No two ids name one part, so these parts stand for just those ids.
+  prove every id: Text {
+    (@labeled.outline.find(id) is some(at) and wanted.has(at)) == targets.has(id)
+  }
+
   prove if wanted.size > 1 { wanted.has(wanted[0]) and wanted.has(wanted[1]) }
   if wanted.is_empty() { fail NoTargets {} }
-  if wanted.size == 1 { return @cite(targets[0], from, begins_sentence) }
+  if wanted.size == 1 {
+    single = @cite(targets[0], from, begins_sentence)
+
+    // It reads back as the one id that every target has.
+    prove (@resolve_all(single, from) succeeds)
+      and every id: Text { @resolve_all(single, from).has(id) == (id == targets[0]) }
+    return single
+  }
 
   here = @standpoint(from)
   reference = list_wording.write(@labeled.scheme, @groups(@spans(wanted, here), here), conjunction)
