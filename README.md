@@ -37,9 +37,9 @@ demo/main.stet does the same with a tree type of its own, and prints both editio
 | `label(id)` | The whole label, such as `4(2)(b)`. |
 | `short_label(id)` | What to print beside the node, such as `(b)` or `2.3`. |
 | `labels()` | Every label by its id. Pass all or some of them as `frozen` for the next edition. |
-| `cite(target, from)` | Words a reference. Leave out `from` for a reader who's outside every node, as in a covering letter. |
+| `cite(target, from, begins_sentence)` | Words a reference. Leave out `from` for a reader who's outside every node, as in a covering letter. Pass `begins_sentence: true` for a capital. |
 | `resolve(reference, from)` | Returns the id that a reference means there, or fails if it has no meaning or several. |
-| `cite_all(targets, from, conjunction)` | Words one reference to several targets. The conjunction is `:all_of` for "and" (the default), or `:any_of` for "or". |
+| `cite_all(targets, from, conjunction, begins_sentence)` | Words one reference to several targets. The conjunction is `:all_of` for "and" (the default), or `:any_of` for "or". |
 | `resolve_all(reference, from)` | Returns the ids that a list means there, in reading order and each once. If an item has no meaning or several, the failure quotes it. |
 
 Failures are a `SchemeError`, an `OutlineError`, a `FrozenError`, a `ReferenceError` or `NoTargets`, and each prints as a sentence.
@@ -96,7 +96,14 @@ Three or more targets of one kind make a *range* if they follow one another in t
 
 `resolve_all` takes a kind in the singular or the plural, and items joined by a comma, "and", "or", or a comma and either word. Each kind begins a group, and an "of" part ends it and names one node or the document. Each label is read as it would be alone, so "clauses 4(2)(a) and (c)" has no match. A range's end is a short label in its first node's series and scope, or else is read like any other label. It has to be a later node of the same kind, series and scope, and the range covers every such node from one end to the other. So "Theorems 1 to 5" leaves out Lemma 2.
 
+## Beginning a sentence
+With `begins_sentence: true`, `cite` and `cite_all` make the first letter a capital: "Clause 4(2)(b)", "This clause", "Clauses 4 and 5". Labels, later kinds and whatever follows "of" stay as they are, as in "Clause 3, subclause (2) and clause 5".
+
+`resolve` and `resolve_all` accept that capital without being told, on the first letter of the whole text and nowhere else. So "CLAUSE 4" and "Clause 3 and Clause 4" have no match, and nor has "schedule 1" where the kind is "Schedule".
+
 ## Limits
+- Only the letters a to z are given a capital. So "§ 4" and "étape 1" begin a sentence unchanged, and "Étape 1" has no match.
+- A text that has a meaning as it's written keeps it. So if a scheme numbers both "part" and "Part", "Part 1" means part 1 only if there's no Part 1 to be meant. A wording goes without its capital wherever that would change or blur its meaning, and the sentence then begins "part 1".
 - (aa) is the 27th letter, and not an insertion after (a) as in UK statutes. So freezing (a), (aa) and (b) is refused as out of order.
 - A counter restarts only in a numbered kind, and not in one that has no label, such as a definition.
 - A numbered kind can't contain the word "of" or "this", so "Statement of Work" is refused. The document's name can't look like a reference, so "Rule Book" is refused where Rule is a numbered kind. "the Rule Book" is fine.
@@ -104,7 +111,7 @@ Three or more targets of one kind make a *range* if they follow one another in t
 - Names may hold "and", "or", "to" and commas. But if odd names or labels let a list be read in two ways, `cite_all` and `resolve_all` both refuse it as ambiguous. That happens to "clauses 1 and 2 of Schedule 1 or clause 2" if the document is called "Schedule 1 or clause 2". If one of the two ways is a single reference that `resolve` reads, `resolve_all` gives that node, and only `cite_all` refuses.
 
 ## What's proved and what's tested
-The claims are on the public calls, in numbering.stet and src/scheme.stet. The rules that they name are in src/rows.stet for scopes and labels, src/spelling.stet for numerals, src/reading.stet for what a reference means, and src/phrasing.stet for how one is worded.
+The claims are on the public calls, in numbering.stet and src/scheme.stet. The rules that they name are in src/rows.stet for scopes and labels, src/spelling.stet for numerals, src/reading.stet for what a reference means, src/phrasing.stet for how one is worded, and src/sentences.stet for the capital.
 
 **Proved,** for every scheme, list of rows and set of frozen labels:
 - A scheme is never accepted if its document's name or a numbered kind is blank.
@@ -115,8 +122,9 @@ The claims are on the public calls, in numbering.stet and src/scheme.stet. The r
 - With nothing frozen, each series and scope counts 1, 2, 3, with no gaps and no suffixes.
 - If numbering succeeds, every frozen label is its node's label. So frozen labels that are out of order are never accepted.
 - Frozen labels are accepted whenever they keep those rules, together with the labels that they're built on. The rules take what a number is from the code, in src/number.stet, so a whole number has to fit in an Int. There's always room. After any insertions that leave the old nodes their kinds, scopes and order, all or some of an edition's labels can be frozen (proved.stet).
-- `cite` words a reference to any numbered node from any node, or from outside, and `resolve` takes it back to its target from there. The wording ends at the first phrase whose label is clear to its reader, and each "of" names the scope that the label starts in, or else the outermost node that the label is built on which settles it.
-- `resolve` returns what a reader would find by trying src/reading.stet's rules on every node. It fails if any phrase, inner or outer, has no meaning or several.
+- `cite` words a reference to any numbered node from any node, or from outside, and `resolve` takes it back to its target from there, whether or not it begins a sentence. The wording ends at the first phrase whose label is clear to its reader, and each "of" names the scope that the label starts in, or else the outermost node that the label is built on which settles it.
+- `resolve` returns what a reader would find by trying src/reading.stet's rules on every node. It fails if any phrase, inner or outer, has no meaning or several. If a text has no match as it's written, a first capital from A to Z is read as its small letter, unless the text as written is a list that could mean something else. That last test is taken from the code for lists.
+- Beginning a sentence changes at most a wording's first letter, from a to z into its capital, and never makes a call fail. The capital is always given unless the wording would then begin with one of the scheme's kinds or plurals. In a single reference, that letter belongs to a kind or to "this", and never to a label (src/proofs/sentences.stet). For a list, that's only tested.
 - In "X of Y", the node that X is taken to mean is inside Y. So naming the wrong Part never finds the clause (src/reading.stet).
 - The ranges and other items that `cite_all` chooses cover exactly its targets (src/ranges.stet). That they're as long as they can be, and how they're worded, is only tested.
 - `cite_all` words one target just as `cite` does. It fails if it has no targets, or an id that `cite` would refuse.
@@ -124,7 +132,7 @@ The claims are on the public calls, in numbering.stet and src/scheme.stet. The r
 - `of_rows`, `labels`, `short_label`, `cite`, `resolve`, `cite_all` and `resolve_all` never panic, unless memory runs out.
 - `Numbering` on a tree gives just what `of_rows` gives for that tree's nodes in reading order, each at its depth. That's proved for a plain tree of records, and not for your own type's `id`, `kind` and `children`.
 
-**Checked on every call:** `cite_all` reads its list back, and refuses it unless it means exactly the targets. It's proved that no list is returned which `resolve_all` would read otherwise.
+**Checked on every call:** `cite_all` reads its list back, and refuses it unless it means exactly the targets. A wording that's given a capital is read back too, and loses it unless it still means its targets. It's proved that no list is returned which `resolve_all` would read otherwise.
 
 **Only tested,** with examples and against a plain model on random schemes and editions:
 - That a new node among frozen ones takes the next whole number if it's free, and otherwise a suffix.
@@ -132,10 +140,11 @@ The claims are on the public calls, in numbering.stet and src/scheme.stet. The r
 - That no phrase of a reference can be left out without changing or blurring the one before it. A reference isn't always the shortest one that would do.
 - That published wordings stay good. A reference that resolves when "of" may name only a node's scope, or the scope that its label starts in, resolves to that same node.
 - That `cite_all` and `resolve_all` word and read lists as described above, and that `cite_all` refuses good targets only if their list has two readings.
+- That `resolve_all` reads a capital as described above, and that where a capital does spell one of the scheme's names, it's left off only if it would be misread.
 
 **Only tested with examples:**
 - That `Scheme` accepts a good scheme, and that a suffix may use every letter. It's proved that a scheme which it accepts has the counters that it was given.
 - Which suffix a new node gets.
 - Which case a failure is, apart from those of `resolve`, and its sentence and other details.
 
-test/large.stet runs wide, crowded and deep documents of 100,000 nodes or more, dotted labels 2,000 deep, and lists of 100,000 items, in about three seconds altogether. Numbering takes time in proportion to the nodes and their labels. A new label may be as long as the frozen ones beside it, plus a few letters. A reference takes up to its target's depth times that depth or the one at which it stands, and longer if many nodes of its kind have the same label. A list takes about as long as its items would one by one, plus the nodes in its ranges. With odd names that let it be divided in many ways, it can take its length times its length.
+test/large.stet runs wide, crowded and deep documents of 100,000 nodes or more, dotted labels 2,000 deep, and lists of 100,000 items, in about three seconds altogether. Numbering takes time in proportion to the nodes and their labels. A new label may be as long as the frozen ones beside it, plus a few letters. A reference takes up to its target's depth times that depth or the one at which it stands, and longer if many nodes of its kind have the same label. A list takes about as long as its items would one by one, plus the nodes in its ranges. Giving a wording its capital adds the time that it takes to read it back. With odd names that let it be divided in many ways, it can take its length times its length.

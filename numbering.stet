@@ -253,8 +253,8 @@ pub fn Numbering.cite_all(
 }
 
 // Returns the ids of the nodes that a list such as "clauses 2, 4 to 6 and 9" means, in reading
-// order and each once. If an item has no meaning or several, the failure quotes that item. The
-// first letter of the whole list may be a capital.
+// order and each once. If an item has no meaning or several, the failure quotes that item.
+// The first letter of the whole list may be a capital.
 pub fn Numbering.resolve_all(self, reference: Str, from: Str? = none) -> List<Text>
     fails ReferenceError {
   claim never panics

@@ -1,8 +1,8 @@
 // References that begin a sentence, and so may begin with a capital.
 //
 // A scheme may number both "part" and "Part". So a text is first read as it's written, and its
-// capital is only taken for the start of a sentence if it has no match that way. A
-// wording is only given a capital if it still reads back as its targets.
+// capital is only taken for the start of a sentence if it has no match that way. A wording is only
+// given a capital if it still reads back as its targets.
 
 part of references
 
