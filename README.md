@@ -122,15 +122,20 @@ The claims are on the public calls, in numbering.stet and src/scheme.stet. The r
 - With nothing frozen, each series and scope counts 1, 2, 3, with no gaps and no suffixes.
 - If numbering succeeds, every frozen label is its node's label. So frozen labels that are out of order are never accepted.
 - Frozen labels are accepted whenever they keep those rules, together with the labels that they're built on. The rules take what a number is from the code, in src/number.stet, so a whole number has to fit in an Int. There's always room. After any insertions that leave the old nodes their kinds, scopes and order, all or some of an edition's labels can be frozen (proved.stet).
-- `cite` words a reference to any numbered node from any node, or from outside, and `resolve` takes it back to its target from there, whether or not it begins a sentence. The wording ends at the first phrase whose label is clear to its reader, and each "of" names the scope that the label starts in, or else the outermost node that the label is built on which settles it.
-- `resolve` returns what a reader would find by trying src/reading.stet's rules on every node. It fails if any phrase, inner or outer, has no meaning or several. If a text has no match as it's written, a first capital from A to Z is read as its small letter, unless the text as written is a list that could mean something else. That last test is taken from the code for lists.
-- Beginning a sentence changes at most a wording's first letter, from a to z into its capital, and never makes a call fail. The capital is always given unless the wording would then begin with one of the scheme's kinds or plurals. In a single reference, that letter belongs to a kind or to "this", and never to a label (src/proofs/sentences.stet). For a list, that's only tested.
-- In "X of Y", the node that X is taken to mean is inside Y. So naming the wrong Part never finds the clause (src/reading.stet).
+- `cite` words a reference to any numbered node from any node, or from outside, and `resolve` takes it back to its target from there, whether or not it begins a sentence.
+- A single reference ends at the first phrase whose label is clear to its reader, and each "of" names the scope that the label starts in, or else the outermost node that the label is built on which settles it.
+- `resolve` returns what a reader would find by trying src/reading.stet's rules on every node. It fails if any phrase, inner or outer, has no meaning or several.
+- If "Clause 4" has no match as it's written, `resolve` reads it as "clause 4", and so for any first letter from A to Z. The exception is a text that `resolve_all` reads, just as it's written, as something else or as ambiguous.
+- Beginning a sentence changes at most a wording's first letter, from a to z into its capital, and never makes a call fail. Such a letter always gets its capital, unless the wording would then begin with one of the scheme's kinds or plurals.
+- The capital never touches a label. That's proved for a single reference (src/proofs/sentences.stet), and only tested for a list.
+- In a single reference "X of Y", X is inside Y, so naming the wrong Part never finds the clause (src/reading.stet). The end of a range should keep that rule too, but doesn't yet: "clauses 1 to 4 of Part I" is accepted even if clause 4 is in Part II (REVIEWS.md).
 - The ranges and other items that `cite_all` chooses cover exactly its targets (src/ranges.stet). That they're as long as they can be, and how they're worded, is only tested.
 - `cite_all` words one target just as `cite` does. It fails if it has no targets, or an id that `cite` would refuse.
 - `resolve_all` gives just the node that `resolve` finds, if it finds one, and always gives numbered nodes in reading order, each once. Which nodes a list means is only tested.
 - `of_rows`, `labels`, `short_label`, `cite`, `resolve`, `cite_all` and `resolve_all` never panic, unless memory runs out.
 - `Numbering` on a tree gives just what `of_rows` gives for that tree's nodes in reading order, each at its depth. That's proved for a plain tree of records, and not for your own type's `id`, `kind` and `children`.
+
+What's said of references holds within one edition. Freezing keeps labels, and not wordings, so cite afresh after each amendment. An old "clauses 4 to 6" takes in a new 4A, and "clause 1" in a Schedule changes its meaning once that Schedule has clauses of its own.
 
 **Checked on every call:** `cite_all` reads its list back, and refuses it unless it means exactly the targets. A wording that's given a capital is read back too, and loses it unless it still means its targets. It's proved that no list is returned which `resolve_all` would read otherwise.
 
@@ -138,7 +143,7 @@ The claims are on the public calls, in numbering.stet and src/scheme.stet. The r
 - That a new node among frozen ones takes the next whole number if it's free, and otherwise a suffix.
 - That a `FrozenError` names frozen labels which are refused by themselves, and gives `earlier` and `later` in reading order.
 - That no phrase of a reference can be left out without changing or blurring the one before it. A reference isn't always the shortest one that would do.
-- That published wordings stay good. A reference that resolves when "of" may name only a node's scope, or the scope that its label starts in, resolves to that same node.
+- That letting "of" name any Part around a node changed no reference from earlier versions of this package, in which it could name only the node's scope, or the scope that its label starts in.
 - That `cite_all` and `resolve_all` word and read lists as described above, and that `cite_all` refuses good targets only if their list has two readings.
 - That `resolve_all` reads a capital as described above, and that where a capital does spell one of the scheme's names, it's left off only if it would be misread.
 
