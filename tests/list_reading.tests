@@ -30,6 +30,41 @@ test "a range covers only its own kind" {
   expect paper().resolve_all("Theorems 1 to 4") fails :no_match("Theorem 1 to 4")
 }
 
+// Clauses run on through Parts.
+fn act() -> Numbering {
+  Numbering.of_rows(
+    Scheme([
+      Counter { kinds: ["Part"], style: :upper_roman },
+      Counter { kinds: ["clause"] },
+      Counter { kinds: ["subclause"], form: :bracketed, restarts_in: ["clause"] },
+    ]),
+    rows("""
+      Part I
+        clause 1
+          subclause 1(1)
+          subclause 1(2)
+          subclause 1(3)
+        clause 2
+      Part II
+        clause 3
+        clause 4
+      """),
+  )
+}
+
+test "a range can't run out of the Part that it names" {
+  expect act().resolve_all("clauses 1 to 4 of Part I") fails :no_match("clause 1 to 4 of Part I")
+  expect act().resolve_all("clauses 2 to 3 of Part I") fails :no_match("clause 2 to 3 of Part I")
+  expect act().resolve_all("Clauses 2 to 4 of this Part", from: "1") fails :no_match(_)
+}
+
+test "a range may go anywhere inside what it names" {
+  expect act().resolve_all("clauses 1 to 2 of Part I") == ["1", "2"]
+  expect act().resolve_all("clauses 1(1) to (3) of Part I") == ["1(1)", "1(2)", "1(3)"]
+  expect act().resolve_all(each("clauses 1 to 4", "clauses 1 to 4 of this document"))
+    == ["1", "2", "3", "4"]
+}
+
 test "a failure quotes the first item that has no meaning" {
   (reference, item) = each(
     ("clauses 6 to 4", "clause 6 to 4"),
