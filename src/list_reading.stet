@@ -110,6 +110,14 @@ fn References.read_group(self, group: Group, here: Size?) -> GroupMeaning fails 
 
   claim if succeeds { are_parts(@labeled.outline.parts, result.spans) }
 
+  // A group that ends in "of Y" means only parts inside Y.
+  claim if succeeds
+      and group is :labeled(_, _, some(chain))
+      and chain != @labeled.scheme.document
+      and meaning_of(@labeled, chain.bytes, here) is :one(named) {
+    every span in result.spans { lies_inside(@labeled.outline.parts, span, named) }
+  }
+
   match group {
     :this(kind) => {
       at = @enclosing(kind, here) else fail :no_match("this {kind}")
@@ -125,6 +133,9 @@ fn References.read_group(self, group: Group, here: Size?) -> GroupMeaning fails 
       var meaning = GroupMeaning { spans: [], doubt: none }
       for item in items {
         invariant are_parts(@labeled.outline.parts, meaning.spans)
+        invariant if search is :within(some(named)) {
+          every span in meaning.spans { lies_inside(@labeled.outline.parts, span, named) }
+        }
 
         match @read_item(kind, item, search) {
           :one(span) => meaning.spans.push(span)
@@ -164,6 +175,10 @@ fn References.read_item(self, kind: Str, item: Item, search: Search) -> ItemMean
   claim if result is :one(span) {
     covers(@labeled.outline.parts, span, span.last)
       and (span.first < span.last) == (item.last is not none)
+  }
+
+  claim if result is :one(span) and search is :within(some(outer)) {
+    lies_inside(@labeled.outline.parts, span, outer)
   }
 
   firsts = @follow(kind, item.first, search)

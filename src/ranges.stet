@@ -16,6 +16,12 @@ spec fn any_covers(parts: [Part], spans: [Span], at: Int) -> Bool {
   any span in spans { covers(parts, span, at) }
 }
 
+spec fn lies_inside(parts: [Part], span: Span, outer: Size) -> Bool {
+  every at in 0..parts.size {
+    if covers(parts, span, at) { at != outer and encloses(parts, outer, at) }
+  }
+}
+
 spec fn are_parts(parts: [Part], spans: [Span]) -> Bool {
   every span in spans { span.first <= span.last < parts.size }
 }

@@ -156,7 +156,14 @@ fn Desk.item(self, kind: Str, text: Str, of_part: Str) -> List<List<Int>> {
   lasts: List<List<Int>> = if short.is_empty() { @single("{kind} {end}{of_part}") } else { [short] }
   [[last]] = lasts else return lasts
   alike = @series(first).filter(at => @kind(at) == @kind(first))
-  if last > first and alike.has(last) { [alike.filter(at => first <= at <= last)] } else { [] }
+  range = alike.filter(at => first <= at <= last)
+  if last > first and alike.has(last) and @are_inside(range, of_part) { [range] } else { [] }
+}
+
+fn Desk.are_inside(self, nodes: [Int], of_part: Str) -> Bool {
+  chain = of_part.strip_prefix(" of ") else return true
+  chain == @document
+    or (@single(chain) is [[outer]] and nodes.all(at => @model.path(at).has(outer)))
 }
 
 fn both(fronts: [List<Int>], backs: [List<Int>]) -> List<List<Int>> {
@@ -320,5 +327,20 @@ test "a careless list is read, or refused, just as the slow reader would" (seed:
     expected = desk.expected(text)
     expect desk.actual(text) == expected
     expect desk.actual(capitalized(text)) == expected
+  }
+}
+
+test "a range that names any node around its start is read as the slow reader would" (seed: u64) {
+  var rng = random.new(seed)
+  desk = ordinary(edit rng)
+  for first in desk.model.parts() {
+    later = desk.series(first).filter(at => at > first)
+    around = desk.model.path(first)[1..].filter(at => desk.model.counter(at) is not none)
+    last = rng.choice(later) else continue
+    outer = rng.choice(around) else continue
+
+    labels = [first, last].map(at => desk.numbers.short_label(desk.id(at)) else "").join(" to ")
+    text = "{desk.kind(first)}s {labels} of {desk.numbers.cite(desk.id(outer), desk.from)}"
+    expect desk.actual(text) == desk.expected(text)
   }
 }
