@@ -20,6 +20,7 @@
 13. A plural names one kind. A scheme is refused if a plural is blank, has the word "of" or "this", is given for a kind that isn't numbered, or equals another numbered kind or its plural.
 14. Unless the caller says that a reference begins a sentence, it has no capital but those that the scheme and the labels spell. If it does begin one, only its first letter may differ, and only from a to z.
 15. The capital never touches a label, so (a) doesn't become (A).
+16. A group that ends in "of Y" means only nodes inside Y, even if it has a range.
 
 ## Other rules
 - A node whose kind the scheme doesn't list is refused, and so is a kind that's listed twice.

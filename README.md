@@ -94,7 +94,7 @@ In "X of Y", Y may be any numbered node around X, as far out as the scope that X
 
 Three or more targets of one kind make a *range* if they follow one another in their series and scope, though "this clause" never begins one. Each range or other target is an *item*, worded as `cite` words its first node. Items go in reading order, and neighbors with the same kind and "of" part make a *group*, which says those once. A group of several nodes is plural, unless it has "or" and no range. A comma goes before the last group's "and" or "or" if any group has several nodes or an "of".
 
-`resolve_all` takes a kind in the singular or the plural, and items joined by a comma, "and", "or", or a comma and either word. Each kind begins a group, and an "of" part ends it and names one node or the document. Each label is read as it would be alone, so "clauses 4(2)(a) and (c)" has no match. A range's end is a short label in its first node's series and scope, or else is read like any other label. It has to be a later node of the same kind, series and scope, and the range covers every such node from one end to the other. So "Theorems 1 to 5" leaves out Lemma 2.
+`resolve_all` takes a kind in the singular or the plural, and items joined by a comma, "and", "or", or a comma and either word. Each kind begins a group, and an "of" part ends it and names one node or the document. Each label is read as it would be alone, so "clauses 4(2)(a) and (c)" has no match. A range's end is a short label in its first node's series and scope, or else is read like any other label. It has to be a later node of the same kind, series and scope, and the range covers every such node from one end to the other. So "Theorems 1 to 5" leaves out Lemma 2. If its group ends in "of Y", the whole range has to be inside Y, so "clauses 1 to 4 of Part I" has no match if clause 4 is in Part II.
 
 ## Beginning a sentence
 With `begins_sentence: true`, `cite` and `cite_all` make the first letter a capital: "Clause 4(2)(b)", "This clause", "Clauses 4 and 5". Labels, later kinds and whatever follows "of" stay as they are, as in "Clause 3, subclause (2) and clause 5".
@@ -128,7 +128,7 @@ The claims are on the public calls, in numbering.stet and src/scheme.stet. The r
 - If "Clause 4" has no match as it's written, `resolve` reads it as "clause 4", and so for any first letter from A to Z. The exception is a text that `resolve_all` reads, just as it's written, as something else or as ambiguous.
 - Beginning a sentence changes at most a wording's first letter, from a to z into its capital, and never makes a call fail. Such a letter always gets its capital, unless the wording would then begin with one of the scheme's kinds or plurals.
 - The capital never touches a label. That's proved for a single reference (src/proofs/sentences.stet), and only tested for a list.
-- In a single reference "X of Y", X is inside Y, so naming the wrong Part never finds the clause (src/reading.stet). The end of a range should keep that rule too, but doesn't yet: "clauses 1 to 4 of Part I" is accepted even if clause 4 is in Part II (REVIEWS.md).
+- In a single reference "X of Y", X is inside Y, so naming the wrong Part never finds the clause (src/reading.stet). Likewise a list's group that ends in "of Y" means only nodes inside Y, even if it has a range (src/list_reading.stet). Dividing a list into its groups is only tested.
 - The ranges and other items that `cite_all` chooses cover exactly its targets (src/ranges.stet). That they're as long as they can be, and how they're worded, is only tested.
 - `cite_all` words one target just as `cite` does. It fails if it has no targets, or an id that `cite` would refuse.
 - `resolve_all` gives just the node that `resolve` finds, if it finds one, and always gives numbered nodes in reading order, each once. Which nodes a list means is only tested.

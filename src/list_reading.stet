@@ -184,6 +184,14 @@ fn References.read_item(self, kind: Str, item: Item, search: Search) -> ItemMean
   firsts = @follow(kind, item.first, search)
   if firsts.size > 1 { return :several }
   [first] = firsts else return :nothing
+  prove every outer: Size {
+    if search == :within(outer) {
+      first != outer and encloses(@labeled.outline.parts, outer, first)
+    }
+  } by {
+    leads_inside(@labeled, kind.bytes, pieces_of(item.first.bytes), outer, first)
+  }
+
   label = item.last else return :one(Span { first, last: first })
 
   series = @part(first).series
@@ -191,6 +199,14 @@ fn References.read_item(self, kind: Str, item: Item, search: Search) -> ItemMean
   if lasts.is_empty() { lasts = @follow(kind, label, search) }
   if lasts.size > 1 { return :several }
   [last] = lasts else return :nothing
+
+  if search is :within(some(outer)) {
+    // A series may run on past the part that follows "of", but a range can't.
+    if last > @ends[outer] { return :nothing }
+    prove every at in first..=last { encloses(@labeled.outline.parts, outer, at) } by {
+      encloses_all_between(@labeled.outline, outer, at, @ends[outer])
+    }
+  }
 
   is_range = first < last and @part(last).series == series and @part(last).kind == @part(first).kind
   if is_range { :one(Span { first, last }) } else { :nothing }

@@ -36,6 +36,15 @@ pub spec fn encloses(parts: [Part], outer: Size?, inner: Size?) -> Bool {
   parent < at and encloses(parts, outer, parent)
 }
 
+// Whatever comes between a part and its parent is in that parent too.
+spec fn are_nested(parts: [Part]) -> Bool {
+  every j, later in parts {
+    every i, earlier in parts {
+      if later.parent is some(parent) and parent < i < j { (earlier.parent else -1) >= parent }
+    }
+  }
+}
+
 // A node is either a part, or lies in one, or in none.
 pub type Place = part(Size) | inside(Size?)
 
@@ -44,6 +53,7 @@ pub type Outline { pub readonly parts: List<Part>, pub readonly places: Map<Text
     (part.series.scope else -1) < at and (part.parent else -1) < at
   }
   claim every part in @parts { encloses(@parts, part.series.scope, part.parent) }
+  claim are_nested(@parts)
   claim every j, later in @parts {
     every i in 0..j { @parts[i].row < later.row }
   }
@@ -142,6 +152,7 @@ pub fn Outline.new(scheme: Scheme, rows: [Row]) -> Outline fails OutlineError {
     )
   }
 
+  proof rows_give_nested_parts(scheme, rows, parts)
   Outline { parts, places }
 }
 

@@ -174,3 +174,20 @@ spec fn is_next(parts: [Part], found: Size?, series: Series, start: Int) -> Bool
       if start <= i < (found else parts.size) { part.series != series }
     }
 }
+
+// Returns, for each part, the last one inside it, or itself if it holds none.
+fn ends_of(outline: Outline) -> List<Size> {
+  claim result.size == outline.parts.size
+  claim every at, end in result { encloses(outline.parts, at, end) }
+
+  var ends = List<Size>.filled_by(outline.parts.size, at => at)
+  for at, part in reverse outline.parts {
+    invariant every i, end in ends { encloses(outline.parts, i, end) }
+
+    parent = part.parent else continue
+    proof enclosing_is_transitive(outline.parts, parent, at, ends[at])
+    ends[parent] = max(ends[parent], ends[at])
+  }
+
+  ends
+}

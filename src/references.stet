@@ -15,7 +15,7 @@ import ./capital
 import ./counter { Form }
 import ./labels { Labeled, stem_label }
 import ./list_wording { Conjunction, Group, Item, Stretch, begins_with_name }
-import ./outline { Part, encloses, enclosing_is_transitive }
+import ./outline { Outline, Part, encloses, encloses_all_between, enclosing_is_transitive }
 import ./series { Series }
 import ./style
 import ./wording { chained, connective, is_one_phrase, last_connective, last_kind, pieces_of }
@@ -35,6 +35,9 @@ pub type References {
 
   // For each part, the next one in its series and scope.
   successors: List<Size?>,
+
+  // For each part, the last one inside it, or itself if it holds none.
+  ends: List<Size>,
 }
   claim @bases.size == @labeled.labels.size
     and every at, base in @bases { base == base_of(@labeled, at) }
@@ -47,6 +50,8 @@ pub type References {
   claim @successors.size == @bases.size and every at, next in @successors {
     is_next(@labeled.outline.parts, next, @labeled.outline.parts[at].series, at + 1)
   }
+  claim @ends.size == @bases.size
+    and every at, end in @ends { encloses(@labeled.outline.parts, at, end) }
 
 pub type ReferenceError = unknown_id(Text) | unnumbered(Text) | no_match(Text) | ambiguous(Text)
 
@@ -90,7 +95,8 @@ pub fn References.new(take labeled: Labeled) -> References {
   }
 
   successors = successors_of(labeled.outline.parts)
-  References { labeled, bases, by_name, homes, successors }
+  ends = ends_of(labeled.outline)
+  References { labeled, bases, by_name, homes, successors, ends }
 }
 
 // Whether each of the first parts is listed once, under its home and short label alone.

@@ -138,3 +138,63 @@ pub proof fn enclosing_is_transitive(parts: [Part], outer: Size?, middle: Size?,
     enclosing_is_transitive(parts, outer, middle, parts[at].parent)
   }
 }
+
+proof fn rows_give_nested_parts(scheme: Scheme, rows: [Row], parts: [Part]) {
+  require every part in parts { is_right(scheme, rows, parts, part) }
+  require every j, later in parts {
+    every i in 0..j { parts[i].row < later.row }
+  }
+
+  claim are_nested(parts)
+
+  prove every j, later in parts {
+    every i, earlier in parts {
+      if later.parent is some(parent) and parent < i < j { (earlier.parent else -1) >= parent }
+    }
+  } by {
+    if later.parent is some(outer) {
+      rows_inside_are_deeper(scheme, rows, parts[outer].row, later.row)
+      deeper_rows_are_inside(scheme, rows, parts[outer].row, earlier.row)
+    }
+  }
+}
+
+proof fn rows_inside_are_deeper(scheme: Scheme, rows: [Row], outer: Int, at: Int) {
+  require 0 <= outer < rows.size, 0 <= at < rows.size
+  require nearest_numbered(scheme, rows, parent_of(rows, at)) == outer
+  decreases at
+
+  claim outer < at and every i in outer + 1..=at { rows[i].depth > rows[outer].depth }
+
+  if parent_of(rows, at) is some(parent) and parent != outer {
+    rows_inside_are_deeper(scheme, rows, outer, parent)
+  }
+}
+
+proof fn deeper_rows_are_inside(scheme: Scheme, rows: [Row], outer: Int, at: Int) {
+  require 0 <= outer < at < rows.size, scheme.counter_of(rows[outer].kind) is not none
+  require every i in outer + 1..=at { rows[i].depth > rows[outer].depth }
+  decreases at
+
+  claim (nearest_numbered(scheme, rows, parent_of(rows, at)) else -1) >= outer
+
+  if parent_of(rows, at) is some(parent) and parent != outer {
+    deeper_rows_are_inside(scheme, rows, outer, parent)
+  }
+}
+
+// The parts inside one follow it with no gaps.
+pub proof fn encloses_all_between(outline: Outline, outer: Size, at: Size, last: Size) {
+  require outer <= at <= last < outline.parts.size, encloses(outline.parts, outer, last)
+  decreases at + last
+
+  claim encloses(outline.parts, outer, at)
+
+  if at == outer or at == last { return }
+  around_last = outline.parts[last].parent else return
+  if at <= around_last {
+    encloses_all_between(outline, outer, at, around_last)
+  } else if outline.parts[at].parent is some(parent) {
+    encloses_all_between(outline, outer, parent, last)
+  }
+}
