@@ -28,12 +28,13 @@
 - A counter restarts only in a numbered kind, since a reference couldn't name any other scope.
 - White space in a name means any of Unicode's, including no-break and zero-width spaces.
 - Counters start at 1. To start elsewhere, freeze the first node. A label can't be a bare 0, or have a whole number above 2^63 - 1, which is 14 letters. After that number come suffixes.
-- A frozen label is the whole label. So freezing 4(2)(b) also freezes 4 and 4(2), and moving the paragraph to another clause is refused.
+- A frozen label is the whole label. So freezing 4(2)(b) also freezes 4 and 4(2), for whichever clause and subclause the paragraph now stands in.
+- A frozen node may move, or change its kind, wherever the frozen labels still fit. The number that it leaves is then free, and nodes that aren't frozen may be renumbered to suit.
 - A free whole number is used before a suffix, so a new node between 4 and 6 gets 5, and not 4A. So that the number of a deleted clause isn't reused by accident, a frozen label whose node is gone is refused.
 - A frozen label has to be spelled as the package would write it. So 04, iiii and a suffix that ends in Z are refused, since Z is kept for making room below A.
 - After z, letters go on with aa and ab. So (aa) is the 27th letter, and not an insertion after (a).
 - After the suffix Y come YA and YB. Roman numerals write 4000 as MMMM.
-- A `:plain` label doesn't name its scope, so freezing it doesn't freeze that scope, and its node may move to another.
+- A `:plain` label doesn't name its scope, so freezing it doesn't freeze that scope.
 - Frozen labels keep labels, and not wordings. A reference is worded afresh for each edition.
 - References are in English, and `resolve` wants their exact case and spacing, except that the first letter of the whole text may be a capital. A label such as 4(2)(b) goes with the kind of its first part, so it's "clause 4(2)(b)" and not "paragraph 4(2)(b)".
 - A reference is refused if any of its phrases has two meanings, even if an inner phrase fits only one of them.

@@ -102,6 +102,7 @@ With `begins_sentence: true`, `cite` and `cite_all` make the first letter a capi
 `resolve` and `resolve_all` accept that capital without being told, on the first letter of the whole text and nowhere else. So "CLAUSE 4" and "Clause 3 and Clause 4" have no match, and nor has "schedule 1" where the kind is "Schedule".
 
 ## Limits
+- Frozen labels don't say where a node was. So a frozen node may move, or change its kind, wherever the frozen labels still fit. The number that it leaves is then free, and nodes that aren't frozen may be renumbered to suit. If 1(1)(b) moves into a Schedule's 1(1), a new paragraph in its place is 1(1)(b) too, and an old "clause 1(1)(b)" then means that one. **To move a part safely,** freeze every label, leave a placeholder with the old id, and give the moved part a new id. Do the same for each numbered node inside it.
 - Only the letters a to z are given a capital. So "§ 4" and "étape 1" begin a sentence unchanged, and "Étape 1" has no match.
 - A text that has a meaning as it's written keeps it. So if a scheme numbers both "part" and "Part", "Part 1" means part 1 only if there's no Part 1 to be meant. A wording goes without its capital wherever that would change or blur its meaning, and the sentence then begins "part 1".
 - (aa) is the 27th letter, and not an insertion after (a) as in UK statutes. So freezing (a), (aa) and (b) is refused as out of order.

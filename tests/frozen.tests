@@ -1,5 +1,5 @@
 import numbering { Numbering }
-import ./samples { contract, listed, manual, rows }
+import ./samples { contract, listed, manual, rows, terms_scheme }
 
 // The frozen labels are written as "id=label id=label".
 fn labels(pairs: Str) -> Map<Text, Text> {
@@ -60,6 +60,46 @@ test "a frozen node can't move to where its label would be wrong" {
   expect amended(nested, "c=4(1)(a) d=4(2)(b)") fails :disagree("c", "d", "b")
   expect amended(nested, "c=4(a)") fails :unreadable("c", "4(a)")
   expect amended(nested, "a=4(1)") fails :unreadable("a", "4(1)")
+}
+
+fn edition(outline: Str, frozen: Map<Text, Text> = Map()) -> Numbering {
+  Numbering.of_rows(terms_scheme(), rows(outline), frozen)
+}
+
+// The main text and Schedule 1 each have a 1(1)(a), and then paragraphs with these ids.
+fn with_paragraphs(main_text: Str, schedule: Str) -> Text {
+  "clause pay\n subclause due\n  paragraph salary\n{paragraphs(main_text, 2)}"
+    + "Schedule prices\n clause rates\n  subclause hourly\n   paragraph day\n{paragraphs(schedule, 3)}"
+}
+
+fn paragraphs(ids: Str, depth: Int) -> Text {
+  ids.words().map(id => "{" ".repeat(depth)}paragraph {id}\n").join("")
+}
+
+test "a frozen node may move to where its label still fits, which frees its old number" {
+  published = edition(with_paragraphs("expenses", "")).labels()
+  numbers = edition(with_paragraphs("bonus", "expenses"), published)
+  expect numbers.label("expenses") == "1(1)(b)" and numbers.label("bonus") == "1(1)(b)"
+  expect numbers.resolve("clause 1(1)(b)") == "bonus"
+
+  expect amended("clause a\nclause new\nSchedule s\n clause b", "a=1 b=2 s=1") == "1 2 1 2"
+}
+
+test "a frozen node may change its kind, if its label still fits" {
+  expect amended("clause a\nclause new\nSchedule b", "a=1 b=2") == "1 2 2"
+  expect amended("clause a\nPart b", "a=1 b=2") fails :unreadable("b", "2")
+}
+
+test "nodes that aren't frozen are renumbered to suit one that has moved" {
+  outline = "clause a\nclause b\nclause c\nclause d\nclause e\n subclause f\n  paragraph moved"
+  expect amended(outline, "moved=4(2)(b)") == "1 2 3 3A 4 4(2) 4(2)(b)"
+}
+
+test "a placeholder with the old id keeps a moved node's number from being reused" {
+  published = edition(with_paragraphs("expenses", "")).labels()
+  numbers = edition(with_paragraphs("expenses bonus", "moved"), published)
+  expect numbers.label("expenses") == "1(1)(b)" and numbers.label("bonus") == "1(1)(c)"
+  expect numbers.cite("moved") == "clause 1(1)(b) of Schedule 1"
 }
 
 test "when labels disagree about a scope that isn't frozen itself, both are named" {
