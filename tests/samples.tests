@@ -267,6 +267,31 @@ pub fn parts_of_two_sorts() -> Numbering {
     """))
 }
 
+// Its Parts are 1 and 2, and the parts of its first question 1 to 3. If it's lettered, they're A
+// and B, and (a) to (c).
+pub fn exam(is_lettered: Bool = false) -> Numbering {
+  scheme = Scheme([
+    Counter { kinds: ["Part"], style: if is_lettered { :upper_letters } else { :arabic } },
+    Counter { kinds: ["question"] },
+    Counter {
+      kinds: ["part"],
+      style: if is_lettered { :lower_letters } else { :arabic },
+      form: if is_lettered { :bracketed } else { :plain },
+      restarts_in: ["question"],
+    },
+  ])
+
+  Numbering.of_rows(scheme, rows("""
+    Part P1
+      question q1
+        part p1
+        part p2
+        part p3
+    Part P2
+      question q2
+    """))
+}
+
 // Two nodes of each kind, whose ids are their kinds and numbers.
 pub fn two_of_each(
   kinds: [Text],

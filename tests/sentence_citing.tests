@@ -1,5 +1,5 @@
 import numbering { Conjunction, NoTargets, Numbering }
-import ./samples { manual_with_symbols, parts_of_two_sorts, terms, two_of_each }
+import ./samples { exam, manual_with_symbols, parts_of_two_sorts, terms, two_of_each }
 
 // Begins a sentence with the ids in `targets`, and checks that it reads back as them.
 fn opening(
@@ -69,6 +69,22 @@ test "there's no capital where it would change the meaning" {
   expect opening(numbers, "p1 p2 p3") == "parts 1 to 3"
   expect opening(numbers, "p1 P2") == "part 1 and Part 2"
   expect opening(two_of_each(["Note", "notes"]), "notes#1") == "notes 1"
+}
+
+test "there's no capital that spells another kind, even if no such node has that label" {
+  numbers = exam()
+  expect opening(numbers, "p3", from: "q1") == "part 3"
+  expect opening(numbers, "p1 p3", from: "q1") == "parts 1 and 3"
+  expect opening(numbers, "p3", from: "q2") == "part 3 of question 1"
+  expect opening(numbers, "q1", from: "q2") == "Question 1"
+  expect opening(numbers, "p3", from: "p3") == "This part"
+}
+
+test "there is one if just one of the two kinds is bracketed" {
+  numbers = exam(is_lettered: true)
+  expect opening(numbers, "p3", from: "q1") == "Part (c)"
+  expect opening(numbers, "p1 p2 p3", from: "q1") == "Parts (a) to (c)"
+  expect numbers.resolve("Part B", from: "q1") == "P2"
 }
 
 test "such a scheme still gets the capital wherever it's safe" {

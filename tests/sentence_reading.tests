@@ -1,6 +1,6 @@
 import numbering { Counter, Numbering, Scheme }
 import ./samples {
-  manual_with_appendices, manual_with_symbols, parts_of_two_sorts, rows, terms, two_of_each,
+  exam, manual_with_appendices, manual_with_symbols, parts_of_two_sorts, rows, terms, two_of_each,
 }
 
 test "a reference may begin with a capital" {
@@ -69,6 +69,20 @@ test "a text that has a meaning as it's written keeps it" {
   expect numbers.resolve("Part 4") == "p4"
   expect numbers.resolve_all("Parts 1 to 3") == ["P1", "P2", "P3"]
   expect numbers.resolve_all("Parts 1 to 4") == ["p1", "p2", "p3", "p4"]
+}
+
+test "a capital that spells another kind is never taken for the start of a sentence" {
+  expect exam().resolve_all("Parts 1 and 2", from: "q1") == ["P1", "P2"]
+  expect exam().resolve_all("parts 1 and 3", from: "q1") == ["p1", "p3"]
+
+  (reference, item) = each(
+    ("Part 3", "Part 3"),
+    ("Part 3 of question 1", "Part 3 of question 1"),
+    ("Parts 1 to 3", "Part 1 to 3"),
+    ("Parts 1 and 3", "Part 3"),
+  )
+  expect exam().resolve(reference, from: "q1") fails :no_match(whole) and whole == reference
+  expect exam().resolve_all(reference, from: "q1") fails :no_match(quoted) and quoted == item
 }
 
 test "a text that's ambiguous as it's written stays so" {
