@@ -7,7 +7,7 @@ import ./model { Model, capitalized, random_counters }
 import ./reader { dotted }
 
 // A document, and a place in it where lists stand.
-type Desk { model: Model, document: Text, numbers: Numbering, from: Text? }
+pub data Desk { model: Model, document: Text, numbers: Numbering, from: Text? }
 
 fn desk_in(model: Model, document: Str, frozen: Map<Text, Text>, edit rng: Rng) -> Desk {
   numbers = Numbering.of_rows(Scheme(model.counters, ["text"], document), model.rows, frozen)
@@ -191,11 +191,13 @@ fn Desk.is_chain(self, text: Str) -> Bool {
     or cuts(text, [" of "]).any(((front, back)) => @is_phrase(front) and @is_chain(back))
 }
 
-fn Desk.group(self, text: Str) -> List<List<Int>> {
+// Here and below, the text may not be read as beginning with any of the `barred` names.
+fn Desk.group(self, text: Str, barred: [Text]) -> List<List<Int>> {
   var found = List<List<Int>>()
   for kind in @kinds() {
     if text == "this {kind}" { found.extend(@single(text)) }
-    for rest in [kind, "{kind}s"].filter_map(name => text.strip_prefix("{name} ")) {
+    names = [kind, "{kind}s"].filter(name => not barred.has(name))
+    for rest in names.filter_map(name => text.strip_prefix("{name} ")) {
       found.extend(@labels(kind, rest, ""))
       for (labels, outer) in cuts(rest, [" of "]) {
         if @is_chain(outer) { found.extend(@labels(kind, labels, " of {outer}")) }
@@ -206,16 +208,20 @@ fn Desk.group(self, text: Str) -> List<List<Int>> {
   found
 }
 
-fn Desk.list(self, text: Str) -> List<List<Int>> {
-  @group(text) + cuts(text, joiners).flat_map(((front, back)) => {
-    fronts = @group(front)
+fn Desk.list(self, text: Str, barred: [Text] = []) -> List<List<Int>> {
+  @group(text, barred) + cuts(text, joiners).flat_map(((front, back)) => {
+    fronts = @group(front, barred)
     if fronts.is_empty() { fronts } else { both(fronts, @list(back)) }
   })
 }
 
+// The kind that a single reference begins with, if none of its labels is "of".
+pub fn first_kind(text: Str) -> Str { text.cut_text(" of ").0.cut_last(' ').0 }
+
 // What the slow reader makes of a text, and then what the package does, in the same form.
-fn Desk.expected(self, text: Str) -> Text {
-  match if @single(text).size == 1 { @single(text) } else { @list(text) } {
+pub fn Desk.expected(self, text: Str, barred: [Text] = []) -> Text {
+  is_single = @single(text).size == 1 and not barred.has(first_kind(text))
+  match if is_single { @single(text) } else { @list(text, barred) } {
     [] => "no match"
     [nodes] => @listed(nodes)
     else => "ambiguous"

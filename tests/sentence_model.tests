@@ -5,24 +5,28 @@
 
 import numbering { Conjunction, Counter, Numbering, ReferenceError, Row, Scheme }
 import random { Rng }
-import ./list_model { runs_of }
-import ./model { capitalized }
+import ./list_model { Desk, first_kind, runs_of }
+import ./model { Model, capitalized }
 
-const odd_kinds: List<Text> = ["A", "As", "B", "cs", "C", "This", "a 1 and b", "bs 1 and", "A 1, b"]
+const odd_kinds: List<Text> = [
+  "A", "As", "B", "cs", "C", "This", "a note", "a 1 and b", "bs 1 and", "A 1, b",
+]
 
-type Twins { numbers: Numbering, twin: Numbering, from: Text? }
+type Twins { numbers: Numbering, twin: Desk, from: Text?, barred: List<Text> }
 
 fn respelled(text: Str) -> Text {
   text.char_list().map(c => if c is 'A'..='Z' { "^{c.lower_ascii()}" } else { "{c}" }).join("")
 }
 
-fn numbered(counters: [Counter], rows: [Row], spell: fn(Str) -> Text) -> Numbering {
-  scheme = Scheme(counters.map(counter => Counter {
-    kinds: counter.kinds.map(kind => spell(kind)),
-    restarts_in: counter.restarts_in.map(kind => spell(kind)),
-  }))
-
-  Numbering.of_rows(scheme, rows.map(row => Row { ..row, kind: spell(row.kind) }))
+fn twin_of(model: Model) -> Model {
+  Model {
+    counters: model.counters.map(counter => Counter {
+      ..counter,
+      kinds: counter.kinds.map(kind => respelled(kind)),
+      restarts_in: counter.restarts_in.map(kind => respelled(kind)),
+    }),
+    rows: model.rows.map(row => Row { ..row, kind: respelled(row.kind) }),
+  }
 }
 
 fn twins(edit rng: Rng) -> Twins {
@@ -32,15 +36,29 @@ fn twins(edit rng: Rng) -> Twins {
   if kinds.has("As") { kinds.retain(kind => kind != "A") }
   counters = kinds.map(kind => Counter {
     kinds: [kind],
+    form: if rng.below(4) == 0 { :bracketed } else { :plain },
     restarts_in: kinds[..2].filter(_ => rng.below(4) == 0),
   })
 
-  rows = runs_of(kinds + kinds[..2], 24, edit rng)
+  model = Model { counters, rows: runs_of(kinds + kinds[..2], 24, edit rng) }
+  twin = twin_of(model)
+  from = model.rows.get(rng.below(model.rows.size + 1))?.id
   Twins {
-    numbers: numbered(counters, rows, kind => "{kind}"),
-    twin: numbered(counters, rows, kind => respelled(kind)),
-    from: rows.get(rng.below(rows.size + 1))?.id,
+    numbers: model.numbered(),
+    twin: Desk { model: twin, document: "this document", numbers: twin.numbered(), from },
+    from,
+    barred: never_capitalized(counters),
   }
+}
+
+fn names(counter: Counter) -> List<Text> { [counter.kinds[0], "{counter.kinds[0]}s"] }
+
+// The names that a capital would turn into another kind's, unless just one of the two is bracketed.
+fn never_capitalized(counters: [Counter]) -> List<Text> {
+  counters.flat_map(counter => {
+    rivals = counters.filter(other => other != counter and other.form == counter.form)
+    names(counter).filter(name => rivals.any(other => names(other).has(capitalized(name))))
+  })
 }
 
 fn verdict(failure: ReferenceError) -> Text {
@@ -62,14 +80,15 @@ fn all(numbers: Numbering, text: Str, from: Str?) -> Text {
 fn lowered(text: Str) -> Text { text[..1].lower_ascii() + text[1..] }
 
 fn Twins.expected_all(self, text: Str) -> Text {
-  as_written = all(@twin, respelled(text), @from)
-  if as_written == "no match" { all(@twin, respelled(lowered(text)), @from) } else { as_written }
+  as_written = all(@twin.numbers, respelled(text), @from)
+  if as_written != "no match" { return as_written }
+  @twin.expected(respelled(lowered(text)), @barred)
 }
 
 fn Twins.expected_one(self, text: Str) -> Text {
-  as_written = one(@twin, respelled(text), @from)
-  if as_written != "no match" { return as_written }
-  meant = one(@twin, respelled(lowered(text)), @from)
+  as_written = one(@twin.numbers, respelled(text), @from)
+  if as_written != "no match" or @barred.has(first_kind(lowered(text))) { return as_written }
+  meant = one(@twin.numbers, respelled(lowered(text)), @from)
   if meant == "ambiguous" or meant == @expected_all(text) { meant } else { "no match" }
 }
 
@@ -85,12 +104,12 @@ test "a reference gets its capital unless that would be misread, and reads back"
   for conjunction in Conjunction.all {
     targets = both.some_targets(edit rng)
     plain = both.numbers.cite_all(targets, both.from, conjunction) catch :ambiguous(_) {
-      expect both.twin.cite_all(targets, both.from, conjunction) fails :ambiguous(_)
+      expect both.twin.numbers.cite_all(targets, both.from, conjunction) fails :ambiguous(_)
       expect both.numbers.cite_all(targets, both.from, conjunction, true) fails :ambiguous(_)
       continue
     }
 
-    expect respelled(plain) == both.twin.cite_all(targets, both.from, conjunction)
+    expect respelled(plain) == both.twin.numbers.cite_all(targets, both.from, conjunction)
 
     wanted = targets.join(" ")
     meant = if targets.size == 1 {

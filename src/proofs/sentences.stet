@@ -11,6 +11,19 @@ pub proof fn wording_begins_with_a_word(labeled: Labeled, at: Size, here: Size?)
     or (kind.size > 0 and wording_of(labeled, at, here).starts_with(kind + [' ']))
 }
 
+// "Part 3" never means part 3 where both kinds are numbered, whatever nodes the edition has.
+pub proof fn capital_keeps_its_kind(references: References, text: Str, here: Size?, kind: Str) {
+  spec labeled = references.labeled
+
+  require labeled.scheme.plurals.has(kind), labeled.scheme.counter_for(kind).form != :bracketed
+  require text.bytes.starts_with(kind.bytes + [' ']), references.has(:around(here))
+
+  claim if references.meaning_in_sentence(text, here) is :one(at)
+      and form_of(labeled, at) != :bracketed {
+    capital.with_capital(kind_of(labeled, at)) != kind.bytes
+  }
+}
+
 // As it's written, such a text can only fail. If it fails as ambiguous, that's for a later phrase.
 proof fn capital_alone_means_nothing(labeled: Labeled, text: [u8], here: Size?) {
   claim if capital.without_capital(text) is some(lowered)
