@@ -1,8 +1,7 @@
 # Notes
 
 ## Open questions about the spec
-- **What if a capital would change what a reference means?** That takes a scheme which numbers both "part" and "Part", or the like. The ticket has part 1 begin a sentence as "Part 1", which already means another node, so it clashes with rules 6, 10 and 11. We keep the rules. "Part 1" means what it did, and `cite` and `cite_all` leave that wording as "part 1", even at the start of a sentence. The alternative is for them to fail as ambiguous.
-- **In such a scheme, may "Part 3" mean part 3 if there's no Part 3?** We say yes, since the ticket accepts the capital and no rule is against it. But a reference to a Part 3 that was deleted then finds part 3, where it used to have no match. The alternative is never to read a capital that spells another of the scheme's names.
+- **Should "Schedule 1, clause 2" mean the Schedule's clause 2?** It's a common way to cite one. We read it as a list, so `resolve_all` gives the whole Schedule and the main text's clause 2.
 
 ## Rules that must always hold
 1. No two nodes in one series and scope share a label.
@@ -14,13 +13,14 @@
 7. Frozen labels that keep the other rules are accepted, however long their suffixes are.
 8. No two nodes share an id, whether or not they're numbered.
 9. No reference prints a blank name. A scheme is refused if its document's name or a numbered kind is empty or all white space, and the failure says which.
-10. Published wordings stay good. A reference that resolves when each "of" may name only a node's scope, or the scope that its label starts in, resolves to that same node.
+10. Published wordings stay good. A reference that resolves when each "of" may name only a node's scope, or the scope that its label starts in, resolves to that same node. That leaves out a capital which rule 17 bars.
 11. A worded list reads back, from where it stands, as exactly its targets. A range never takes in a node that wasn't asked for.
 12. Lists change no label and no single reference. `resolve_all` gives just the node that `resolve` finds, if it finds one.
 13. A plural names one kind. A scheme is refused if a plural is blank, has the word "of" or "this", is given for a kind that isn't numbered, or equals another numbered kind or its plural.
 14. Unless the caller says that a reference begins a sentence, it has no capital but those that the scheme and the labels spell. If it does begin one, only its first letter may differ, and only from a to z.
 15. The capital never touches a label, so (a) doesn't become (A).
 16. A group that ends in "of Y" means only nodes inside Y, even if it has a range.
+17. Deleting a Part never makes "Part 3" mean part 3. If a capital would turn a kind or its plural into another numbered kind or its plural, it's never given, or read as only the start of a sentence, whatever nodes the edition has. The exception is where just one of the two kinds is bracketed.
 
 ## Other rules
 - A node whose kind the scheme doesn't list is refused, and so is a kind that's listed twice.
@@ -48,6 +48,7 @@
 - A numbered kind can't contain the word "of" or "this", and the document's name, or what follows its last "of", can't be a numbered kind and one more word, such as "Schedule 1", or "this" and such a kind. So the kind "Statement of Work" is refused, and so is the name "Rule Book" where Rule is a numbered kind.
 - The rules for plurals cover those that are made by adding "s". So a scheme that numbers both "note" and "notes" is refused, unless it gives "note" another plural.
 - A text is first read as it's written. Its capital is taken for the start of a sentence only if it has no match that way, so one that's ambiguous as written stays ambiguous. `resolve` doesn't take the capital if the text as written is a list that means something else, since rules 11 and 12 would then clash.
+- Rule 17 goes by the whole name that a wording begins with. So "part note" keeps its capital beside "part" and "Part", and so does the plural "indices" beside "index" and "Index", unless "Indices" is a name too.
 - If odd names make a text both a single reference and a list, the single reference wins. `resolve_all` gives that node, and `cite_all` refuses to word the list.
 - A node of the same counter in another scope doesn't break a range. Sections 1.1, 1.2 and 1.3 are "sections 1.1 to 1.3" even if there's a section 1.1.1, which that range doesn't cover.
 - "paragraph (a) of this clause" may begin a range. Only a target that's itself called "this paragraph" can't.

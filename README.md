@@ -104,7 +104,8 @@ With `begins_sentence: true`, `cite` and `cite_all` make the first letter a capi
 ## Limits
 - Frozen labels don't say where a node was. So a frozen node may move, or change its kind, wherever the frozen labels still fit. The number that it leaves is then free, and nodes that aren't frozen may be renumbered to suit. If 1(1)(b) moves into a Schedule's 1(1), a new paragraph in its place is 1(1)(b) too, and an old "clause 1(1)(b)" then means that one. **To move a part safely,** freeze every label, leave a placeholder with the old id, and give the moved part a new id. Do the same for each numbered node inside it.
 - Only the letters a to z are given a capital. So "§ 4" and "étape 1" begin a sentence unchanged, and "Étape 1" has no match.
-- A text that has a meaning as it's written keeps it. So if a scheme numbers both "part" and "Part", "Part 1" means part 1 only if there's no Part 1 to be meant. A wording goes without its capital wherever that would change or blur its meaning, and the sentence then begins "part 1".
+- If a capital would turn a kind or its plural into another numbered kind or its plural, it's never given, or read as only the start of a sentence. So where "part" and "Part" are both numbered, a sentence begins "part 3", and "Part 3" has no match if there's no such Part. The exception is where just one of the two kinds is bracketed, since "Part (a)" can't be taken for "Part A".
+- A text that has a meaning as it's written keeps it. So with odd names, a wording also goes without its capital wherever that would change or blur its meaning.
 - (aa) is the 27th letter, and not an insertion after (a) as in UK statutes. So freezing (a), (aa) and (b) is refused as out of order.
 - A counter restarts only in a numbered kind, and not in one that has no label, such as a definition.
 - A numbered kind can't contain the word "of" or "this", so "Statement of Work" is refused. The document's name can't look like a reference, so "Rule Book" is refused where Rule is a numbered kind. "the Rule Book" is fine.
@@ -126,7 +127,8 @@ The claims are on the public calls, in numbering.stet and src/scheme.stet. The r
 - `cite` words a reference to any numbered node from any node, or from outside, and `resolve` takes it back to its target from there, whether or not it begins a sentence.
 - A single reference ends at the first phrase whose label is clear to its reader, and each "of" names the scope that the label starts in, or else the outermost node that the label is built on which settles it.
 - `resolve` returns what a reader would find by trying src/reading.stet's rules on every node. It fails if any phrase, inner or outer, has no meaning or several.
-- If "Clause 4" has no match as it's written, `resolve` reads it as "clause 4", and so for any first letter from A to Z. The exception is a text that `resolve_all` reads, just as it's written, as something else or as ambiguous.
+- If "Clause 4" has no match as it's written, `resolve` reads it as "clause 4", and so for any first letter from A to Z. The exceptions are a capital that spells another kind or its plural, as in the limits above, and a text that `resolve_all` reads, just as it's written, as something else or as ambiguous. Those have no match.
+- Where "part" and "Part" are both numbered and neither is bracketed, `resolve` never takes "Part 3" to mean a part, whatever nodes the edition has (src/proofs/sentences.stet).
 - Beginning a sentence changes at most a wording's first letter, from a to z into its capital, and never makes a call fail. Such a letter always gets its capital, unless the wording would then begin with one of the scheme's kinds or plurals.
 - The capital never touches a label. That's proved for a single reference (src/proofs/sentences.stet), and only tested for a list.
 - In a single reference "X of Y", X is inside Y, so naming the wrong Part never finds the clause (src/reading.stet). Likewise a list's group that ends in "of Y" means only nodes inside Y, even if it has a range (src/list_reading.stet). Dividing a list into its groups is only tested.
@@ -146,7 +148,7 @@ What's said of references holds within one edition. Freezing keeps labels, and n
 - That no phrase of a reference can be left out without changing or blurring the one before it. A reference isn't always the shortest one that would do.
 - That letting "of" name any Part around a node changed no reference from earlier versions of this package, in which it could name only the node's scope, or the scope that its label starts in.
 - That `cite_all` and `resolve_all` word and read lists as described above, and that `cite_all` refuses good targets only if their list has two readings.
-- That `resolve_all` reads a capital as described above, and that where a capital does spell one of the scheme's names, it's left off only if it would be misread.
+- That `resolve_all` reads a capital as described above, and that where a capital does spell one of the scheme's names, it's left off just where the limits above say.
 
 **Only tested with examples:**
 - That `Scheme` accepts a good scheme, and that a suffix may use every letter. It's proved that a scheme which it accepts has the counters that it was given.

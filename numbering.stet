@@ -166,7 +166,8 @@ pub fn Numbering.labels(self) -> Map<Text, Text> {
 
 // Words a reference to `target` for someone who reads it in the node `from`, or outside every node
 // if that's none. It leaves out what that reader can tell from where they are. If it
-// `begins_sentence`, a first letter from a to z is a capital, unless that would change its meaning.
+// `begins_sentence`, a first letter from a to z is a capital, unless that could be taken for
+// another kind, or would change its meaning.
 pub fn Numbering.cite(self, target: Str, from: Str? = none, begins_sentence: Bool = false) -> Text
     fails ReferenceError {
   claim never panics

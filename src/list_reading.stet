@@ -35,10 +35,17 @@ pub fn References.resolve_all(self, reference: Str, from: Str?) -> List<Text> fa
   found.map(at => @part(at).id)
 }
 
-fn References.locate_all(self, reference: Str, here: Size?) -> List<Size> fails ReferenceError {
+// Returns the parts that a list means at a place, just as it's written. It's never read as
+// beginning with one of the `barred` kinds and plurals.
+fn References.locate_all(self, reference: Str, here: Size?, barred: [Text] = []) -> List<Size>
+    fails ReferenceError {
   require @has(:around(here))
 
-  claim if meaning_of(@labeled, reference.bytes, here) is :one(at) { succeeds and result == [at] }
+  claim if meaning_of(@labeled, reference.bytes, here) is :one(at)
+      and not @has_first_kind(reference, barred) {
+    succeeds and result == [at]
+  }
+
   claim if succeeds {
     is_rising(result) and every at in result { at < @bases.size }
   }
@@ -53,13 +60,21 @@ fn References.locate_all(self, reference: Str, here: Size?) -> List<Size> fails 
 
   // What has a meaning as a single reference keeps it, even if odd names make it a list too.
   single: Size? = @locate(reference, here) catch _ { none }
-  if single is some(at) { return [at] }
+  if single is some(at) and not @has_first_kind(reference, barred) { return [at] }
 
-  stretches = list_wording.divide(@labeled.scheme, reference) catch unreadable {
+  stretches = list_wording.divide(@labeled.scheme, reference, barred) catch unreadable {
     fail :no_match(unreadable.words)
   }
 
   @covered(@only_reading(reference, stretches, here))
+}
+
+fn References.has_first_kind(self, reference: Str, kinds: [Text]) -> Bool {
+  claim result == any kind in kinds {
+    first_kind_of(reference.bytes, @labeled.scheme.document.bytes) == kind.bytes
+  }
+
+  kinds.any(kind => wording.first_kind(reference, @labeled.scheme.document) == kind)
 }
 
 // Returns the spans of the one way to divide a list in which every item has a meaning.

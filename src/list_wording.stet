@@ -132,8 +132,8 @@ spec fn could_begin_list(scheme: Scheme, text: Str) -> Bool {
 }
 
 // Returns each group that's part of some way to divide the whole text, in the order of their
-// starts. With ordinary names, there's only one way.
-pub fn divide(scheme: Scheme, text: Str) -> List<Stretch> fails Unreadable {
+// starts. With ordinary names, there's only one way. The first group can't have a `barred` name.
+pub fn divide(scheme: Scheme, text: Str, barred: [Text] = []) -> List<Stretch> fails Unreadable {
   claim never panics
   claim terminates
   claim if succeeds {
@@ -151,7 +151,7 @@ pub fn divide(scheme: Scheme, text: Str) -> List<Stretch> fails Unreadable {
 
     if not starts.has(start) { continue }
     furthest = start
-    for draft in drafts_at(scheme, text, start, edit links) {
+    for draft in drafts_at(scheme, text, start, if start == 0 { barred } else { [] }, edit links) {
       if draft.next is some(next) { starts.add(next) }
       drafts.push(draft)
     }
@@ -172,11 +172,17 @@ pub fn divide(scheme: Scheme, text: Str) -> List<Stretch> fails Unreadable {
 // Whether a text begins with a group, whatever comes after that.
 pub fn begins_with_group(scheme: Scheme, text: Str) -> Bool {
   var links = List<Link>()
-  not drafts_at(scheme, text, 0, edit links).is_empty()
+  not drafts_at(scheme, text, 0, [], edit links).is_empty()
 }
 
-// Returns each group that could start here.
-fn drafts_at(scheme: Scheme, text: Str, start: Size, edit links: List<Link>) -> List<Draft> {
+// Returns each group that could start here, with any name but those that are `barred`.
+fn drafts_at(
+  scheme: Scheme,
+  text: Str,
+  start: Size,
+  barred: [Text],
+  edit links: List<Link>,
+) -> List<Draft> {
   from scheme, text
 
   proved require lead_back(links)
@@ -197,8 +203,11 @@ fn drafts_at(scheme: Scheme, text: Str, start: Size, edit links: List<Link>) -> 
     }
 
     known = links.size
-    if after(text, start, [kind, " "]) is some(at) { link_items(text, at, edit links) }
-    if plural != kind and after(text, start, [plural, " "]) is some(at) {
+    if after(text, start, [kind, " "]) is some(at) and not barred.has(kind) {
+      link_items(text, at, edit links)
+    }
+
+    if plural != kind and after(text, start, [plural, " "]) is some(at) and not barred.has(plural) {
       link_items(text, at, edit links)
     }
 

@@ -16,9 +16,13 @@ import ./counter { Form }
 import ./labels { Labeled, stem_label }
 import ./list_wording { Conjunction, Group, Item, Stretch, begins_with_name }
 import ./outline { Outline, Part, encloses, encloses_all_between, enclosing_is_transitive }
+import ./scheme { Scheme }
 import ./series { Series }
 import ./style
-import ./wording { chained, connective, is_one_phrase, last_connective, last_kind, pieces_of }
+import ./wording {
+  chained, connective, first_kind_in, first_kind_of, is_one_phrase, last_connective, last_kind,
+  pieces_of,
+}
 
 part citing, reading, phrasing, ranges, list_citing, list_reading, sentences
 part proofs/citing, proofs/homes, proofs/sentences

@@ -1,5 +1,6 @@
 // The counters of one sort of document, checked against each other.
 
+import ./capital
 import ./counter { Counter }
 import ./wording { connective, is_safe_kind, last_kind }
 
@@ -229,4 +230,43 @@ internal fn Scheme.counter_of(self, kind: Str) -> Size? {
 // The counter that numbers a kind, or an empty one if none does.
 internal spec fn Scheme.counter_for(self, kind: Str) -> Counter {
   @counters.get(@counter_of(kind) else -1) else Counter { kinds: [] }
+}
+
+// Whether a kind or a plural never begins a sentence with a capital, since that would spell another
+// kind or its plural. It may if just one of the two is bracketed, as "Part (a)" isn't "Part A".
+internal fn Scheme.bars_capital(self, name: Str) -> Bool {
+  claim result == @is_barred(name.bytes)
+
+  kind = @kind_named(name) else return false
+  opening = capital.added(name) else return false
+  other = @kind_named(opening) else return false
+  other != kind and @is_bracketed(other) == @is_bracketed(kind)
+}
+
+internal spec fn Scheme.is_barred(self, name: [u8]) -> Bool {
+  opening = capital.with_capital(name) else return false
+  any kind, plural in @plurals {
+    any other, others in @plurals {
+      (name == kind.bytes or name == plural.bytes)
+        and (opening == other.bytes or opening == others.bytes)
+        and other != kind
+        and (@counter_for(kind).form == :bracketed) == (@counter_for(other).form == :bracketed)
+    }
+  }
+}
+
+// Returns the numbered kind that has this name, in the singular or the plural.
+fn Scheme.kind_named(self, name: Str) -> Text? {
+  claim if result is some(kind) { @plurals.has(kind) }
+  claim every kind, plural in @plurals { (result == kind) == (name == kind or name == plural) }
+
+  for kind, plural in @plurals {
+    if name == kind or name == plural { return kind }
+  }
+
+  none
+}
+
+fn Scheme.is_bracketed(self, kind: Str) -> Bool {
+  @counter_of(kind) is some(at) and @counters[at].form == :bracketed
 }

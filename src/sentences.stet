@@ -1,8 +1,8 @@
 // References that begin a sentence, and so may begin with a capital.
 //
-// A scheme may number both "part" and "Part". So a text is first read as it's written, and its
-// capital is only taken for the start of a sentence if it has no match that way. A wording is only
-// given a capital if it still reads back as its targets.
+// A text is first read as it's written, and its capital is only taken for the start of a sentence
+// if it has no match that way. It's never taken so if the scheme bars it, as for "part" where
+// "Part" is numbered too. A wording is only given a capital if it still reads back as its targets.
 
 part of references
 
@@ -51,6 +51,11 @@ pub spec fn References.meaning_in_sentence(self, reference: Str, here: Size?) ->
   if as_written != :nothing { return as_written }
 
   lowered = capital.without_capital(reference.bytes) else return :nothing
+  if first_kind_of(lowered, @labeled.scheme.document.bytes) is some(kind)
+      and @labeled.scheme.is_barred(kind) {
+    return :nothing
+  }
+
   meaning = meaning_of(@labeled, lowered, here)
   if meaning is :one(at) and @is_another_list(reference, at, here) { :nothing } else { meaning }
 }
@@ -67,6 +72,11 @@ fn References.locate_in_sentence(self, reference: Str, here: Size?) -> Size fail
 
   @locate(reference, here) catch :no_match(_) {
     lowered = capital.removed(reference) else fail :no_match(reference)
+    if wording.first_kind(lowered, @labeled.scheme.document) is some(kind)
+        and @labeled.scheme.bars_capital(kind) {
+      fail :no_match(reference)
+    }
+
     at = @locate(lowered, here) catch e {
       fail if e is :ambiguous(_) { :ambiguous(reference) } else { :no_match(reference) }
     }
@@ -77,7 +87,7 @@ fn References.locate_in_sentence(self, reference: Str, here: Size?) -> Size fail
 }
 
 // Whether a text, just as it's written, is a list that could mean anything but this one part. With
-// the kinds "Note" and "notes", "Notes 1" is such a list, and it keeps that meaning.
+// the kinds "Clause" and "clauses 1 and", "Clauses 1 and 2" is such a list, and keeps that meaning.
 fn References.is_another_list(self, reference: Str, at: Size, here: Size?) -> Bool {
   require @has(:around(here))
 
@@ -94,7 +104,7 @@ fn References.locate_all_in_sentence(self, reference: Str, here: Size?) -> List<
     lowered = capital.removed(reference) else fail :no_match(as_written)
 
     // The failure as written stands, unless the capital is all that stopped the reader.
-    @locate_all(lowered, here) catch e {
+    @locate_all(lowered, here, barred_names(@labeled.scheme, lowered)) catch e {
       fail match e {
         :no_match(words) if capital.removed(as_written) == words => :no_match(as_written)
         :no_match(_) if list_wording.begins_with_group(@labeled.scheme, reference) =>
@@ -104,4 +114,22 @@ fn References.locate_all_in_sentence(self, reference: Str, here: Size?) -> List<
       }
     }
   }
+}
+
+// Returns the kinds and plurals that a text might begin with, and that never take a capital.
+fn barred_names(scheme: Scheme, text: Str) -> List<Text> {
+  claim every name in result {
+    scheme.is_barred(name.bytes) and text.bytes.starts_with(name.bytes + [' '])
+  }
+
+  var barred = List<Text>()
+  for kind, plural in scheme.plurals {
+    for name in [kind[..], plural[..]] {
+      if text.starts_with(name) and text.get(name.size) == ' ' and scheme.bars_capital(name) {
+        barred.push(name)
+      }
+    }
+  }
+
+  barred
 }

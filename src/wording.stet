@@ -53,6 +53,23 @@ pub fn read_phrase(text: Str) -> Phrase? {
   :labeled(kind, try label)
 }
 
+// Returns the kind that a reference begins with, unless it begins with "this" or has no label.
+pub fn first_kind(reference: Str, document: Str) -> Str? {
+  from reference
+
+  claim result?.bytes == first_kind_of(reference.bytes, document.bytes)
+
+  var chain = reference.strip_suffix(connective + document) else reference
+  while cut_last_phrase(chain).0 is some(front) {
+    decreases chain.size
+    invariant first_kind_in(chain.bytes) == first_kind_of(reference.bytes, document.bytes)
+
+    chain = front
+  }
+
+  if read_phrase(chain) is some(:labeled(kind, _)) { kind } else { none }
+}
+
 // Splits a label into the short label that it starts with and the bracketed ones that follow, so
 // "2.3(a)(i)" gives "2.3", "(a)" and "(i)".
 pub fn short_labels(label: Str) -> List<Str> {
@@ -75,6 +92,20 @@ pub fn short_labels(label: Str) -> List<Str> {
 pub spec fn is_safe_kind(kind: [u8]) -> Bool {
   words = [' '] + kind + [' ']
   not words.contains(" of ") and not words.contains(" this ")
+}
+
+pub spec fn first_kind_of(reference: [u8], document: [u8]) -> [u8]? {
+  ending = connective.bytes + document
+  size = if reference.ends_with(ending) { reference.size - ending.size } else { reference.size }
+  first_kind_in(reference[..size])
+}
+
+pub spec fn first_kind_in(chain: [u8]) -> [u8]? {
+  decreases chain.size
+  claim if result is some(kind) { chain.starts_with(kind + [' ']) }
+
+  if last_connective(chain) is some(at) { return first_kind_in(chain[..at]) }
+  if chain.starts_with("this ") { none } else { chain[..try chain.find_last(' ')] }
 }
 
 // The kind that a chain's last phrase would be taken to name.

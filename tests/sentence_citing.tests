@@ -66,6 +66,8 @@ test "only a first letter from a to z is changed" {
 test "there's no capital where it would change the meaning" {
   numbers = parts_of_two_sorts()
   expect opening(numbers, "p1") == "part 1"
+  expect opening(numbers, "p4") == "part 4"
+  expect opening(numbers, "p1 p4") == "parts 1 and 4"
   expect opening(numbers, "p1 p2 p3") == "parts 1 to 3"
   expect opening(numbers, "p1 P2") == "part 1 and Part 2"
   expect opening(two_of_each(["Note", "notes"]), "notes#1") == "notes 1"
@@ -90,9 +92,19 @@ test "there is one if just one of the two kinds is bracketed" {
 test "such a scheme still gets the capital wherever it's safe" {
   numbers = parts_of_two_sorts()
   expect opening(numbers, "P1") == "Part 1"
-  expect opening(numbers, "p4") == "Part 4"
-  expect opening(numbers, "p1 p4") == "Parts 1 and 4"
   expect opening(numbers, "p1", from: "p1") == "This part"
+
+  longer = two_of_each(["Part", "part", "part note"])
+  expect opening(longer, "Part#1 part#2") == "Part 1 and part 2"
+  expect longer.cite("part note#1", begins_sentence: true) == "Part note 1"
+  expect longer.cite_all(["part note#1", "part note#2"], begins_sentence: true)
+    == "Part notes 1 and 2"
+}
+
+test "a kind and its plural each get the capital, or go without, by their own spelling" {
+  numbers = two_of_each(["Index", "index"], plurals: Map.of_pairs([("index", "indices")]))
+  expect opening(numbers, "index#1 index#2", conjunction: :any_of) == "index 1 or 2"
+  expect opening(numbers, "index#1 index#2") == "Indices 1 and 2"
 }
 
 test "a list that could be read in two ways is refused, as it is anywhere else" {

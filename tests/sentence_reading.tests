@@ -66,9 +66,9 @@ test "a capital doesn't settle a doubt" {
 test "a text that has a meaning as it's written keeps it" {
   numbers = parts_of_two_sorts()
   expect numbers.resolve("Part 1") == "P1"
-  expect numbers.resolve("Part 4") == "p4"
+  expect numbers.resolve("Part 4") fails :no_match("Part 4")
   expect numbers.resolve_all("Parts 1 to 3") == ["P1", "P2", "P3"]
-  expect numbers.resolve_all("Parts 1 to 4") == ["p1", "p2", "p3", "p4"]
+  expect numbers.resolve_all("Parts 1 to 4") fails :no_match("Part 1 to 4")
 }
 
 test "a capital that spells another kind is never taken for the start of a sentence" {

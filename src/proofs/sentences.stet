@@ -22,6 +22,49 @@ pub proof fn capital_keeps_its_kind(references: References, text: Str, here: Siz
       and form_of(labeled, at) != :bracketed {
     capital.with_capital(kind_of(labeled, at)) != kind.bytes
   }
+
+  :one(found) = references.meaning_in_sentence(text, here) else return
+  own = kind_of(labeled, found)
+  if form_of(labeled, found) == :bracketed or capital.with_capital(own) != kind.bytes { return }
+
+  lowered = capital.without_capital(text.bytes) else return
+  prove labeled.scheme.is_barred(own)
+  prove lowered.starts_with(own + [' '])
+  prove not lowered.starts_with("this ") by { wording.labeled_is_one_phrase(own, []) }
+  begins_with_its_kind(labeled, text.bytes, here)
+  begins_with_its_kind(labeled, lowered, here)
+}
+
+// Only a bracketed part can go by another kind than its own, as in "clause 4(2)".
+proof fn begins_with_its_kind(labeled: Labeled, text: [u8], here: Size?) {
+  claim if meaning_of(labeled, text, here) is :one(at) and form_of(labeled, at) != :bracketed {
+    text.starts_with("this ")
+      or first_kind_of(text, labeled.scheme.document.bytes) == kind_of(labeled, at)
+  }
+
+  ending = connective.bytes + labeled.scheme.document.bytes
+  if text.ends_with(ending) {
+    chain_begins_with_its_kind(labeled, text[..text.size - ending.size], :within(none))
+  } else {
+    chain_begins_with_its_kind(labeled, text, :around(here))
+  }
+}
+
+proof fn chain_begins_with_its_kind(labeled: Labeled, chain: [u8], search: Search) {
+  decreases chain.size
+
+  claim if chain_meaning(labeled, chain, search) is :one(at)
+      and form_of(labeled, at) != :bracketed {
+    chain.starts_with("this ") or first_kind_in(chain) == kind_of(labeled, at)
+  }
+
+  if last_connective(chain) is some(cut) {
+    if phrase_meaning(labeled, chain[cut + connective.size..], search) is :one(outer) {
+      chain_begins_with_its_kind(labeled, chain[..cut], :within(outer))
+    }
+  } else if phrase_meaning(labeled, chain, search) is :one(found) {
+    printed_shape(labeled, found)
+  }
 }
 
 // As it's written, such a text can only fail. If it fails as ambiguous, that's for a later phrase.
