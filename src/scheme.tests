@@ -29,6 +29,26 @@ test "a name that would make references ambiguous is refused" {
   expect Scheme([schedule], document: "the Bill of Rights").document == "the Bill of Rights"
 }
 
+fn called(name: Str, kinds: [Text] = ["Part", "Schedule", "clause"]) -> Scheme {
+  Scheme([Counter { kinds }], ["text"], document: name)
+}
+
+test "a document's name can't have a reference before an \"of\"" {
+  name = each(
+    "Part I",
+    "Part I of the Act",
+    "this Part of the Act",
+    "the Rules of Schedule 1 of the Lease",
+  )
+  expect called(name) fails :ambiguous_name(quoted) and quoted == name
+}
+
+test "it may have a kind that isn't part of a reference" {
+  name = each("Schedule of Rates", "the Sale of Goods Act", "Schedule 1 to the Lease")
+  expect called(name).document == name
+  expect called("Part I of the Act", ["Schedule", "clause"]).document == "Part I of the Act"
+}
+
 test "a blank name for the document is refused" {
   name = each("", "  ", "\t\n", "\u{a0}")
   expect Scheme([Counter { kinds: ["clause"] }], document: name) fails :blank_document
