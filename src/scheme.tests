@@ -1,3 +1,5 @@
+import random
+
 test "several kinds can share a counter" {
   scheme =
     Scheme([Counter { kinds: ["chapter"] }, Counter { kinds: ["theorem", "lemma"] }], ["text"])
@@ -47,6 +49,29 @@ test "it may have a kind that isn't part of a reference" {
   name = each("Schedule of Rates", "the Sale of Goods Act", "Schedule 1 to the Lease")
   expect called(name).document == name
   expect called("Part I of the Act", ["Schedule", "clause"]).document == "Part I of the Act"
+}
+
+const phrases: List<Text> = ["Part I", "Part Two", "this Part", "table note 3", "this table note"]
+
+const other_words: List<Text> = [
+  "the Act", "Part", "table note", "the Part I", "Part I to it", "Parts I", "text 1", "this text",
+]
+
+test "a name is refused just when a piece of it, wherever it is, reads as a phrase" (seed: u64) {
+  var rng = random.new(seed)
+  choices = phrases + other_words + other_words
+  pieces = List.filled_by(1 + rng.below(5), _ => choices[rng.below(choices.size)])
+  name = each("", "of ") + pieces.join(each(" of ", " of of "))
+  if pieces.any(piece => phrases.has(piece)) {
+    expect called(name, ["Part", "table note"]) fails :ambiguous_name(_)
+    expect called("{name} of", ["Part", "table note"]) fails :ambiguous_name(_)
+  } else {
+    expect called(name, ["Part", "table note"]).document == name
+  }
+}
+
+test "a name's last word may be taken for a label, even if it's \"of\"" {
+  expect called(each("Part of", "the Rules of Part of")) fails :ambiguous_name(_)
 }
 
 test "a blank name for the document is refused" {
