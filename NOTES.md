@@ -21,6 +21,7 @@
 15. The capital never touches a label, so (a) doesn't become (A).
 16. A group that ends in "of Y" means only nodes inside Y, even if it has a range.
 17. Deleting a Part never makes "Part 3" mean part 3. If a capital would turn a kind or its plural into another numbered kind or its plural, it's never given, or read as only the start of a sentence, whatever nodes the edition has. The exception is where just one of the two kinds is bracketed.
+18. The document's name never passes for a reference. Cut at each "of", it may have no piece that's a numbered kind and one more word, or "this" and such a kind.
 
 ## Other rules
 - A node whose kind the scheme doesn't list is refused, and so is a kind that's listed twice.
@@ -45,7 +46,7 @@
 - "of" the document finds only a label that starts in the document.
 - Where a label needs an "of", `cite` names the scope that it starts in. If that wouldn't settle a dotted or dashed label, it names the outermost of the nodes that the label is built on which does, and words that node as any other. It never adds a Part that the reader can do without.
 - A reference needn't be the shortest of all. `cite` keeps a phrase if the one before it would otherwise name another node, or would need its brackets to choose between two. So it says "section 1.1(2) of chapter 1" if an appendix has a section 1.1 too, even one with no step (2).
-- A numbered kind can't contain the word "of" or "this", and the document's name, or what follows its last "of", can't be a numbered kind and one more word, such as "Schedule 1", or "this" and such a kind. So the kind "Statement of Work" is refused, and so is the name "Rule Book" where Rule is a numbered kind.
+- A last "of" in the document's name could be a label in letters, so the name "Part of" is refused where Part is a numbered kind.
 - The rules for plurals cover those that are made by adding "s". So a scheme that numbers both "note" and "notes" is refused, unless it gives "note" another plural.
 - A text is first read as it's written. Its capital is taken for the start of a sentence only if it has no match that way, so one that's ambiguous as written stays ambiguous. `resolve` doesn't take the capital if the text as written is a list that means something else, since rules 11 and 12 would then clash.
 - Rule 17 goes by the whole name that a wording begins with. So "part note" keeps its capital beside "part" and "Part", and so does the plural "indices" beside "index" and "Index", unless "Indices" is a name too.

@@ -108,7 +108,8 @@ With `begins_sentence: true`, `cite` and `cite_all` make the first letter a capi
 - A text that has a meaning as it's written keeps it. So with odd names, a wording also goes without its capital wherever that would change or blur its meaning.
 - (aa) is the 27th letter, and not an insertion after (a) as in UK statutes. So freezing (a), (aa) and (b) is refused as out of order.
 - A counter restarts only in a numbered kind, and not in one that has no label, such as a definition.
-- A numbered kind can't contain the word "of" or "this", so "Statement of Work" is refused. The document's name can't look like a reference, so "Rule Book" is refused where Rule is a numbered kind. "the Rule Book" is fine.
+- A numbered kind can't contain the word "of" or "this", so "Statement of Work" is refused.
+- The document's name can't pass for a reference. Cut at each "of", it may have no piece that's a numbered kind and one more word, or "this" and such a kind. So where Part, Schedule and Rule are numbered, "Part I of the Act", "this Part of the Act" and "Rule Book" are refused. "Schedule of Rates", "Schedule 1 to the Lease" and "the Rule Book" are fine.
 - A plural can't be blank, contain the word "of" or "this", be given for a kind that isn't numbered, or equal another numbered kind or its plural. It may equal its own kind.
 - Names may hold "and", "or", "to" and commas. But if odd names or labels let a list be read in two ways, `cite_all` and `resolve_all` both refuse it as ambiguous. That happens to "clauses 1 and 2 of Schedule 1 or clause 2" if the document is called "Schedule 1 or clause 2". If one of the two ways is a single reference that `resolve` reads, `resolve_all` gives that node, and only `cite_all` refuses.
 
@@ -152,6 +153,7 @@ What's said of references holds within one edition. Freezing keeps labels, and n
 
 **Only tested with examples:**
 - That `Scheme` accepts a good scheme, and that a suffix may use every letter. It's proved that a scheme which it accepts has the counters that it was given.
+- That `Scheme` refuses a document's name if any piece of it passes for a reference, which is tried on random names too.
 - Which suffix a new node gets.
 - Which case a failure is, apart from those of `resolve`, and its sentence and other details.
 

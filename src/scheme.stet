@@ -212,8 +212,16 @@ fn could_name_a_part(kinds: Map<Text, Size?>, name: Str) -> Bool {
     if counter is not none and last_kind(connective.bytes + name.bytes) == kind.bytes { result }
   }
 
+  pieces = name.split(' ').list().split_where(word => word == "of").map(words => words.join(" "))
+  if pieces.any(piece => is_phrase(kinds, piece)) { return true }
+
+  // A last "of" could be a label in letters, as in "Part of".
   chain = connective + name
-  match wording.read_phrase(wording.cut_last_phrase(chain).1) {
+  is_phrase(kinds, wording.cut_last_phrase(chain).1)
+}
+
+fn is_phrase(kinds: Map<Text, Size?>, words: Str) -> Bool {
+  match wording.read_phrase(words) {
     some(:this(kind) | :labeled(kind, _)) => is_numbered(kinds, kind)
     none => false
   }
