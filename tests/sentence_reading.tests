@@ -1,6 +1,7 @@
 import numbering { Counter, Numbering, Scheme }
 import ./samples {
-  exam, manual_with_appendices, manual_with_symbols, parts_of_two_sorts, rows, terms, two_of_each,
+  exam, manual_with_appendices, manual_with_symbols, parts_of_two_sorts, rows, terms, terms_scheme,
+  two_of_each,
 }
 
 test "a reference may begin with a capital" {
@@ -54,6 +55,34 @@ test "a failure points past a capital, and doesn't respell the words that it quo
 
   tables = two_of_each(["Table", "table note"])
   expect tables.resolve_all("Table notes 1 and 3") fails :no_match("table note 3")
+}
+
+test "a failure keeps the capital only if the first item is the one at fault" {
+  main_text = [1, 2, 3].map(n => "clause {n}\n").join("")
+  schedule = [1, 2, 3, 4, 5].map(n => " clause S1.{n}\n").join("")
+  numbers = Numbering.of_rows(terms_scheme(), rows("{main_text}Schedule S1\n{schedule}"))
+  (reference, item) = each(
+    ("Clause 4 or 5 of Schedule 1, or clause 4", "clause 4"),
+    ("Clause 4 or 3", "Clause 4"),
+    ("Clause 4, or clause 5 of Schedule 1", "Clause 4"),
+  )
+  expect numbers.resolve_all(reference) fails :no_match(quoted) and quoted == item
+}
+
+test "a doubt about the first item doesn't seem to blame a later one" {
+  reference = "Section 1.1, or section 1.1 or 1.2 of chapter 1"
+  expect manual_with_appendices().resolve_all(reference) fails :ambiguous("Section 1.1")
+}
+
+test "a good first item isn't blamed because its capital spells another kind" {
+  numbers = exam(is_lettered: true)
+  (reference, item) = each(
+    ("Parts (a) and (d)", "part (d)"),
+    ("Part (a) and question 3", "question 3"),
+    ("Parts A and C", "Part C"),
+    ("Parts C and A", "Part C"),
+  )
+  expect numbers.resolve_all(reference, from: "q1") fails :no_match(quoted) and quoted == item
 }
 
 test "a capital doesn't settle a doubt" {
