@@ -56,4 +56,5 @@
 - In a list, the kind after "this" or "of" is singular.
 - A way of dividing a list counts as a reading only if each of its items has a meaning. Two such readings are ambiguous, even if they come to the same nodes.
 - A list's failure quotes the first item that has no meaning, or else the first that has several. It's written out with its group's kind and "of" part, as in "clause 10 of Schedule 1". Words that aren't an item at all come before either, and are quoted as they stand.
-- A failure that quotes a whole text, or its first item just as it stands, keeps the capital. An item that's written out has its kind as the scheme spells it, so "Clauses 4 and 10" fails with "clause 10". A list that `cite_all` refuses is quoted without the capital.
+- A failure that quotes a whole text, or its first item just as it stands, keeps the capital. A later item never gets it, even if it's spelled like the first. An item that's written out has its kind as the scheme spells it, so "Clauses 4 and 10" fails with "clause 10". A list that `cite_all` refuses is quoted without the capital.
+- If a capital may be either a kind's or a sentence's, a list's failure is the one as written, unless only the other reading gets past the first item. So with bracketed parts, "Parts (a) and (z)" fails with "part (z)", and "Parts (z) and (a)" with "Part (z)".

@@ -150,6 +150,7 @@ What's said of references holds within one edition. Freezing keeps labels, and n
 - That letting "of" name any Part around a node changed no reference from earlier versions of this package, in which it could name only the node's scope, or the scope that its label starts in.
 - That `cite_all` and `resolve_all` word and read lists as described above, and that `cite_all` refuses good targets only if their list has two readings.
 - That `resolve_all` reads a capital as described above, and that where a capital does spell one of the scheme's names, it's left off just where the limits above say.
+- That a list's failure quotes the item at fault, and gives a sentence's capital to no item but the first. Those random lists are all read in one document.
 
 **Only tested with examples:**
 - That `Scheme` accepts a good scheme, and that a suffix may use every letter. It's proved that a scheme which it accepts has the counters that it was given.

@@ -52,7 +52,8 @@ pub fn References.cite_all(
   reference = list_wording.write(@labeled.scheme, @groups(@spans(wanted, here), here), conjunction)
 
   // Only reading it shows whether odd names or labels give it another meaning.
-  if @locate_all(reference, here) != wanted { fail :ambiguous(reference) }
+  meant = @locate_all(reference, here) catch refusal { fail refusal.error(reference) }
+  if meant != wanted { fail :ambiguous(reference) }
   if begins_sentence { @begin_sentence_with_list(reference, wanted, here) } else { reference }
 }
 

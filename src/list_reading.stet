@@ -2,8 +2,30 @@
 
 part of references
 
+// Why a list can't be read.
+type Refusal = no_match(Quote) | ambiguous(Quote)
+
+// The words at fault, and whether the list begins with that item. A later one may look the same.
+data Quote { words: Text, is_first: Bool }
+
+fn Refusal.error(self, list: Str) -> ReferenceError {
+  match self {
+    :no_match(quote) => :no_match(quote.spelled_as_in(list))
+    :ambiguous(quote) => :ambiguous(quote.spelled_as_in(list))
+  }
+}
+
+// A first item that's quoted just as it stands has the list's capital, even if it was read without.
+fn Quote.spelled_as_in(self, list: Str) -> Text {
+  if @is_first and capital.added(@words) is some(opening) and list.starts_with(opening) {
+    opening
+  } else {
+    @words
+  }
+}
+
 // What a group means. If any item has several meanings, `doubt` quotes the first such.
-type GroupMeaning { spans: List<Span>, doubt: Text? }
+type GroupMeaning { spans: List<Span>, doubt: Quote? }
 
 // A way to read a list up to the end of a group, which starts at `start`. It has a rival if another
 // way gets to the same place.
@@ -38,7 +60,7 @@ pub fn References.resolve_all(self, reference: Str, from: Str?) -> List<Text> fa
 // Returns the parts that a list means at a place, just as it's written. It's never read as
 // beginning with one of the `barred` kinds and plurals.
 fn References.locate_all(self, reference: Str, here: Size?, barred: [Text] = []) -> List<Size>
-    fails ReferenceError {
+    fails Refusal {
   require @has(:around(here))
 
   claim if meaning_of(@labeled, reference.bytes, here) is :one(at)
@@ -63,7 +85,7 @@ fn References.locate_all(self, reference: Str, here: Size?, barred: [Text] = [])
   if single is some(at) and not @has_first_kind(reference, barred) { return [at] }
 
   stretches = list_wording.divide(@labeled.scheme, reference, barred) catch unreadable {
-    fail :no_match(unreadable.words)
+    fail :no_match(Quote { words: unreadable.words, is_first: unreadable.start == 0 })
   }
 
   @covered(@only_reading(reference, stretches, here))
@@ -79,14 +101,16 @@ fn References.has_first_kind(self, reference: Str, kinds: [Text]) -> Bool {
 
 // Returns the spans of the one way to divide a list in which every item has a meaning.
 fn References.only_reading(self, reference: Str, stretches: [Stretch], here: Size?) -> List<Span>
-    fails ReferenceError {
+    fails Refusal {
   require @has(:around(here))
   proved require every stretch in stretches { stretch.is_sound() }
 
   claim if succeeds { are_parts(@labeled.outline.parts, result) }
 
+  whole = Quote { words: reference, is_first: true }
+
   // Readings are kept by where their next group starts, or under none if they reach the end.
-  var readings = Map<Size?, Reading>(), failure = ReferenceError.no_match(reference)
+  var readings = Map<Size?, Reading>(), failure = Refusal.no_match(whole)
   for stretch in stretches {
     invariant every next, reading in readings {
       are_parts(@labeled.outline.parts, reading.meaning.spans)
@@ -94,7 +118,7 @@ fn References.only_reading(self, reference: Str, stretches: [Stretch], here: Siz
     }
 
     if stretch.start > 0 and not readings.has(stretch.start) { continue }
-    meaning = @read_group(stretch.group, here) catch e {
+    meaning = @read_group(stretch.group, here, is_first: stretch.start == 0) catch e {
       failure = e
       continue
     }
@@ -104,22 +128,23 @@ fn References.only_reading(self, reference: Str, stretches: [Stretch], here: Siz
   }
 
   if not readings.has(none) { fail failure }
-  var spans = List<Span>(), doubt: Text? = none, place: Size? = none
+  var spans = List<Span>(), doubt: Quote? = none, place: Size? = none
   while readings.get(place) is some(reading) {
     decreases if place is some(end) { Int(end) } else { Int.max_value() }
 
-    if reading.has_rival { fail :ambiguous(reference) }
+    if reading.has_rival { fail :ambiguous(whole) }
     spans.extend(reading.meaning.spans)
     doubt = reading.meaning.doubt else doubt
     place = reading.start
   }
 
-  if doubt is some(words) { fail :ambiguous(words) }
+  if doubt is some(quote) { fail :ambiguous(quote) }
   spans
 }
 
 // Fails at the first item that has no meaning.
-fn References.read_group(self, group: Group, here: Size?) -> GroupMeaning fails ReferenceError {
+fn References.read_group(self, group: Group, here: Size?, is_first: Bool) -> GroupMeaning
+    fails Refusal {
   require @has(:around(here))
   proved require group.is_sound()
 
@@ -135,28 +160,32 @@ fn References.read_group(self, group: Group, here: Size?) -> GroupMeaning fails 
 
   match group {
     :this(kind) => {
-      at = @enclosing(kind, here) else fail :no_match("this {kind}")
+      at = @enclosing(kind, here) else fail :no_match(Quote { words: "this {kind}", is_first })
       GroupMeaning { spans: [Span { first: at, last: at }], doubt: none }
     }
     :labeled(kind, items, outer) => {
       search = @search_in(outer, here) catch e {
-        words = items[0].alone(kind, outer)
-        if e is :ambiguous(_) { return GroupMeaning { spans: [], doubt: words } }
-        fail :no_match(words)
+        quote = Quote { words: items[0].alone(kind, outer), is_first }
+        if e is :ambiguous(_) { return GroupMeaning { spans: [], doubt: quote } }
+        fail :no_match(quote)
       }
 
       var meaning = GroupMeaning { spans: [], doubt: none }
-      for item in items {
+      for done, item in items {
         invariant are_parts(@labeled.outline.parts, meaning.spans)
         invariant if search is :within(some(named)) {
           every span in meaning.spans { lies_inside(@labeled.outline.parts, span, named) }
         }
 
-        match @read_item(kind, item, search) {
-          :one(span) => meaning.spans.push(span)
-          :several => if meaning.doubt is none { meaning.doubt = item.alone(kind, outer) }
-          :nothing => fail :no_match(item.alone(kind, outer))
+        found = @read_item(kind, item, search)
+        if found is :one(span) {
+          meaning.spans.push(span)
+          continue
         }
+
+        quote = Quote { words: item.alone(kind, outer), is_first: is_first and done == 0 }
+        if found is :nothing { fail :no_match(quote) }
+        if meaning.doubt is none { meaning.doubt = quote }
       }
 
       meaning

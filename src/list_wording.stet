@@ -34,8 +34,8 @@ pub fn Group.kind(self) -> Str {
   }
 }
 
-// Words that are no item at all, whatever the document holds.
-pub data Unreadable { words: Text }
+// Words that are no item at all, whatever the document holds, and where they start.
+pub data Unreadable { words: Text, start: Size }
 
 const range_word = " to "
 const joiners: List<Text> = [", ", " and ", " or ", ", and ", ", or "]
@@ -164,7 +164,10 @@ pub fn divide(scheme: Scheme, text: Str, barred: [Text] = []) -> List<Stretch> f
     stretches.push(Stretch { group: draft.group(links), start: draft.start, next: draft.next })
   }
 
-  if stretches.is_empty() { fail Unreadable { words: first_item(text[furthest..]) } }
+  if stretches.is_empty() {
+    fail Unreadable { words: first_item(text[furthest..]), start: furthest }
+  }
+
   stretches.reverse()
   stretches
 }

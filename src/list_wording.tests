@@ -50,5 +50,5 @@ test "words that are no item are quoted" {
     ("this clause and 5", "5"),
     ("this clause to 8", "this clause to 8"),
   )
-  expect divided(text) fails Unreadable { words: quoted } and quoted == words
+  expect divided(text) fails Unreadable { words: quoted, .. } and quoted == words
 }

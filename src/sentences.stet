@@ -100,18 +100,19 @@ fn References.locate_all_in_sentence(self, reference: Str, here: Size?) -> List<
     fails ReferenceError {
   require @has(:around(here))
 
-  @locate_all(reference, here) catch :no_match(as_written) {
-    lowered = capital.removed(reference) else fail :no_match(as_written)
+  @locate_all(reference, here) catch as_written {
+    :no_match(written) = as_written else fail as_written.error(reference)
+    lowered = capital.removed(reference) else fail as_written.error(reference)
 
-    // The failure as written stands, unless the capital is all that stopped the reader.
-    @locate_all(lowered, here, barred_names(@labeled.scheme, lowered)) catch e {
-      fail match e {
-        :no_match(words) if capital.removed(as_written) == words => :no_match(as_written)
-        :no_match(_) if list_wording.begins_with_group(@labeled.scheme, reference) =>
-          :no_match(as_written)
-        :ambiguous(words) if words == lowered => :ambiguous(reference)
-        else => e
+    @locate_all(lowered, here, barred_names(@labeled.scheme, lowered)) catch refusal {
+      // The failure as written stands, unless the capital is all that stopped the reader.
+      if refusal is :no_match(quote)
+          and (quote.is_first or not written.is_first)
+          and list_wording.begins_with_group(@labeled.scheme, reference) {
+        fail as_written.error(reference)
       }
+
+      fail refusal.error(reference)
     }
   }
 }
