@@ -171,6 +171,31 @@ fn sentences() {
   confirm("its last item is at fault", found.is_empty())
 }
 
+// Each range ends far down in its Part, and the last one runs out of it.
+fn deep_ranges() {
+  contract = Scheme([Counter { kinds: ["Part"] }, Counter { kinds: ["clause"] }])
+  rows = List.filled_by(size + 2, n => {
+    Row { id: "{n}", kind: if n == 0 { "Part" } else { "clause" }, depth: n % (size + 1) }
+  })
+
+  numbers = Numbering.of_rows(contract, rows)
+  ranges = List.filled(size, "1 to {size}").join(", ")
+  confirm("deep ranges", numbers.resolve_all("clauses {ranges} of Part 1").size == size)
+
+  found = numbers.resolve_all("clauses 1 to {size + 1} of Part 1") catch :no_match(_) { [] }
+  confirm("a range that runs out", found.is_empty())
+}
+
+// The longest reference goes without its capital, in a document with as long a name.
+fn barred_capital() {
+  counters = [Counter { kinds: ["Item"] }, Counter { kinds: ["item"], restarts_in: ["item"] }]
+  items = List.filled_by(size, depth => Row { id: "{depth}", kind: "item", depth })
+  numbers =
+    Numbering.of_rows(Scheme(counters, document: "a list of ".repeat(size) + "items"), items)
+  deepest = numbers.cite("{size - 1}", begins_sentence: true)
+  confirm("no capital", deepest == "item 1" + " of item 1".repeat(size - 1))
+}
+
 fn main() {
   wide()
   crowded()
@@ -181,4 +206,6 @@ fn main() {
   long_lists()
   many_groups()
   sentences()
+  deep_ranges()
+  barred_capital()
 }
