@@ -46,6 +46,7 @@ proof fn begins_with_its_kind(labeled: Labeled, text: [u8], here: Size?) {
   if text.ends_with(ending) {
     chain_begins_with_its_kind(labeled, text[..text.size - ending.size], :within(none))
   } else {
+    // Without the document's name, the whole text is the chain.
     chain_begins_with_its_kind(labeled, text, :around(here))
   }
 }
