@@ -106,7 +106,8 @@ With `begins_sentence: true`, `cite` and `cite_all` make the first letter a capi
 - Only the letters a to z are given a capital. So "§ 4" and "étape 1" begin a sentence unchanged, and "Étape 1" has no match.
 - If a capital would turn a kind or its plural into another numbered kind or its plural, it's never given, or read as only the start of a sentence. So where "part" and "Part" are both numbered, a sentence begins "part 3", and "Part 3" has no match if there's no such Part. The exception is where just one of the two kinds is bracketed, since "Part (a)" can't be taken for "Part A".
 - A text that has a meaning as it's written keeps it. So with odd names, a wording also goes without its capital wherever that would change or blur its meaning.
-- (aa) is the 27th letter, and not an insertion after (a) as in UK statutes. So freezing (a), (aa) and (b) is refused as out of order.
+- After (z) come (aa) and (ab), so two letters never mark an insertion, as they do in UK statutes. Freezing (a), (aa) and (b) is refused as out of order. Freezing (a), (b) and (ba) is accepted, with (ba) as the 53rd letter, so a new paragraph just before it is (c), and one after it is (bb).
+- A comma doesn't mean "inside". `resolve_all` reads "Schedule 1, clause 2" as a list of the Schedule itself and clause 2, which from outside is the main text's. `resolve` has no match for it. For the Schedule's clause, write "clause 2 of Schedule 1".
 - A counter restarts only in a numbered kind, and not in one that has no label, such as a definition.
 - A numbered kind can't contain the word "of" or "this", so "Statement of Work" is refused.
 - The document's name can't pass for a reference. Cut at each "of", it may have no piece that's a numbered kind and one more word, or "this" and such a kind. So where Part, Schedule and Rule are numbered, "Part I of the Act", "this Part of the Act" and "Rule Book" are refused. "Schedule of Rates", "Schedule 1 to the Lease" and "the Rule Book" are fine.
