@@ -75,12 +75,12 @@ test "a name's last word may be taken for a label, even if it's \"of\"" {
 }
 
 test "a blank name for the document is refused" {
-  name = each("", "  ", "\t\n", "\u{a0}")
+  name = each("", "  ", "\t\n", "\u{a0}", "\u{200b}")
   expect Scheme([Counter { kinds: ["clause"] }], document: name) fails :blank_document
 }
 
 test "a blank kind is refused if it's numbered" {
-  kind = each("", " ", "\t\n", "\u{a0}")
+  kind = each("", " ", "\t\n", "\u{a0}", "\u{200b}")
   expect Scheme([Counter { kinds: ["clause", kind] }]) fails :blank_kind
 }
 

@@ -1,7 +1,7 @@
 import numbering { Counter, Numbering, Scheme }
 import ./samples {
-  contract, contract_in_parts, manual_with_appendix, manual_with_inner_appendix, rows,
-  sample_contract, sample_manual,
+  contract, contract_in_parts, manual_with_appendix, manual_with_inner_appendix, manual_with_steps,
+  rows, sample_contract, sample_manual,
 }
 
 test "the nearer the target, the shorter the reference" {
@@ -61,6 +61,12 @@ test "a node that holds another section with the same label doesn't settle it" {
   numbers = manual_with_inner_appendix()
   expect numbers.cite("spares") == "section 1.1.1 of section 1.1 of chapter 1"
   expect numbers.cite("bolts") == "section 1.1.1 of appendix 1"
+}
+
+test "a reference doesn't rely on its brackets to choose between two sections" {
+  numbers = manual_with_steps()
+  expect numbers.cite("check") == "section 1.1(2) of chapter 1"
+  expect numbers.resolve("section 1.1(2)") == "check"
 }
 
 test "a Part that the reader can do without is never added" {

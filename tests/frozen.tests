@@ -38,6 +38,35 @@ test "freezing a label freezes the labels that it's built on" {
     == "0A 1 1-3 1.2A 1.2A.7"
 }
 
+test "freezing a label doesn't freeze a scope that it doesn't name" {
+  outline = rows("""
+    Schedule added
+    Schedule prices
+      clause inserted
+      clause rates
+        paragraph day
+    """)
+  numbers = Numbering.of_rows(contract(), outline, labels("day=1(a)"))
+  expect numbers.label("added") == "1" and numbers.label("inserted") == "0A"
+  expect numbers.cite("day") == "clause 1(a) of Schedule 2"
+}
+
+test "freezing keeps labels, and not what a wording means" {
+  scheme = contract(document: "this document")
+  published = Numbering.of_rows(scheme, rows("clause pay\nSchedule prices"))
+  expect published.cite("pay", from: "prices") == "clause 1"
+
+  outline = rows("clause pay\nSchedule prices\n clause rates")
+  numbers = Numbering.of_rows(scheme, outline, published.labels())
+  expect numbers.resolve("clause 1", from: "prices") == "rates"
+  expect numbers.cite("pay", from: "prices") == "clause 1 of this document"
+}
+
+test "a frozen (ba) is the 53rd letter, and not an insertion after (b)" {
+  outline = "clause pay\n" + paragraphs("a b c d e", 1)
+  expect amended(outline, "a=1(a) b=1(b) d=1(ba)") == "1 1(a) 1(b) 1(c) 1(ba) 1(bb)"
+}
+
 test "frozen labels that are out of order are refused" {
   expect amended(four_clauses, "a=5 d=4") fails :out_of_order("a", "d")
   expect amended(four_clauses, "b=4 c=4") fails :out_of_order("b", "c")

@@ -1,6 +1,7 @@
 import numbering { Conjunction, Counter, NoTargets, Numbering, Row, Scheme }
 import ./samples {
-  manual_with_appendices, paper, rows, terms, terms_rows, terms_scheme, two_of_each,
+  manual_with_appendices, manual_with_steps, paper, rows, terms, terms_rows, terms_scheme,
+  two_of_each,
 }
 
 // Words a list of the ids in `targets`, and checks that it reads back as them.
@@ -56,6 +57,13 @@ test "\"this clause\" may be in a range, but doesn't begin one" {
   expect worded(numbers, "5 6 7 8", from: "5") == "this clause, and clauses 6 to 8"
   expect worded(numbers, "5 6 7", from: "5") == "this clause, and clauses 6 and 7"
   expect worded(numbers, "4 5", from: "5") == "clause 4 and this clause"
+}
+
+test "a range may be \"of this chapter\", though it can't begin with \"this section\"" {
+  numbers = manual_with_steps()
+  sections = "tools spares fuses"
+  expect worded(numbers, sections, from: "setup") == "sections 1.1 to 1.3 of this chapter"
+  expect worded(numbers, sections, from: "tools") == "this section, and sections 1.2 and 1.3"
 }
 
 test "a group says its kind and its \"of\" part once" {

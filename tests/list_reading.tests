@@ -1,5 +1,7 @@
 import numbering { Counter, Numbering, Scheme }
-import ./samples { manual_with_appendices, paper, rows, sample_contract, terms, two_of_each }
+import ./samples {
+  contract, manual_with_appendices, paper, rows, sample_contract, terms, two_of_each,
+}
 
 test "a list means its nodes in reading order, each once" {
   numbers = terms()
@@ -17,6 +19,19 @@ test "each label is read with its own group's kind and \"of\" part" {
     == ["S1.1", "S1.2"]
   expect numbers.resolve_all("clause 2 of these Terms and Conditions and clause 3", from: "S1.1")
     == ["2", "S1.3"]
+}
+
+// The main text and Schedule 1 each have clauses 1 and 2.
+fn two_clauses_and_a_schedule() -> Numbering {
+  outline = "clause 1\nclause 2\nSchedule S1\n clause S1.1\n clause S1.2"
+  Numbering.of_rows(contract(), rows(outline))
+}
+
+test "a comma after a Schedule makes a list, and doesn't look inside it" {
+  numbers = two_clauses_and_a_schedule()
+  expect numbers.resolve_all("Schedule 1, clause 2") == ["2", "S1"]
+  expect numbers.resolve("Schedule 1, clause 2") fails :no_match("Schedule 1, clause 2")
+  expect numbers.resolve("clause 2 of Schedule 1") == "S1.2"
 }
 
 test "a range ends with a short label, or with any other" {
@@ -90,6 +105,12 @@ test "or else the first that has several" {
   )
   expect manual.resolve_all("sections 1.1 and 1.4") fails :no_match("section 1.4")
   expect sample_contract().resolve_all("clauses 2 and 1(a)") fails :ambiguous("clause 1(a)")
+}
+
+test "words that are no item are quoted before an item that has no meaning" {
+  numbers = two_clauses_and_a_schedule()
+  expect numbers.resolve_all("clause 9 and Shedule 1") fails :no_match("Shedule 1")
+  expect numbers.resolve_all("clause 9 and Schedule 1") fails :no_match("clause 9")
 }
 
 test "a list has to stand somewhere" {

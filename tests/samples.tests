@@ -2,7 +2,7 @@
 
 import numbering { Counter, Numbering, Row, Scheme }
 
-pub fn contract() -> Scheme {
+pub fn contract(document: Str = "this Agreement") -> Scheme {
   counters = [
     Counter { kinds: ["Part"], style: :upper_roman },
     Counter { kinds: ["Schedule"] },
@@ -22,7 +22,7 @@ pub fn contract() -> Scheme {
     },
   ]
 
-  Scheme(counters, unnumbered: ["text"], document: "this Agreement")
+  Scheme(counters, unnumbered: ["text"], document: document)
 }
 
 pub fn manual() -> Scheme {
@@ -164,6 +164,23 @@ pub fn manual_with_inner_appendix() -> Numbering {
             step measure
             section bolts
               step tighten
+      """),
+  )
+}
+
+// Chapter 1 and appendix 1 both have a section 1.1, but only the chapter's has steps.
+pub fn manual_with_steps() -> Numbering {
+  Numbering.of_rows(
+    manual(),
+    rows("""
+      chapter setup
+        section tools
+          step unpack
+          step check
+        section spares
+        section fuses
+      appendix tables
+        section sizes
       """),
   )
 }
