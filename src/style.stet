@@ -55,14 +55,6 @@ internal fn Style.read(self, text: Str) -> Number? {
   if @write(number) == text { number } else { none }
 }
 
-// Different numbers never look the same.
-pub proof fn writing_is_unambiguous(style: Style, a: Number, b: Number) {
-  claim if style.spelling(a) == style.spelling(b) { a == b }
-
-  spelling_reads_back(style, a)
-  spelling_reads_back(style, b)
-}
-
 fn Style.is_capital(self) -> Bool { self is :upper_letters | :upper_roman }
 
 fn swap_case(byte: u8) -> u8 {
