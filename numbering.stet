@@ -5,7 +5,7 @@ pub module
 import ./src/counter
 import ./src/frozen as freezing
 import ./src/labels { Labeled, counting_gives_labels }
-import ./src/list_wording
+import ./src/list_grammar
 import ./src/outline { Outline, rules_agree, series_agree }
 import ./src/references {
   References, are_in_reading_order, is_opening, is_place, part_at, wording_of,
@@ -17,7 +17,7 @@ import ./src/scheme as schemes
 import ./src/style
 import ./src/tree
 
-pub type Conjunction = list_wording.Conjunction
+pub type Conjunction = list_grammar.Conjunction
 pub type Counter = counter.Counter
 pub type Form = counter.Form
 pub type Style = style.Style

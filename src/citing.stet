@@ -63,7 +63,7 @@ fn References.phrases(self, target: Size, here: Size?) -> List<Text> {
     proof printed_shape(@labeled, at)
     phrase = "{kind} {label}{brackets}"
     prove has_a_numbered_kind(@labeled, phrase.bytes) by {
-      wording.labeled_is_one_phrase(kind.bytes, label.bytes + brackets.bytes)
+      grammar.labeled_is_one_phrase(kind.bytes, label.bytes + brackets.bytes)
     }
 
     if @is_only(at, label, :around(here)) { return phrases + [phrase] }

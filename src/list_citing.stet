@@ -49,7 +49,7 @@ pub fn References.cite_all(
   }
 
   here = @standpoint(from)
-  reference = list_wording.write(@labeled.scheme, @groups(@spans(wanted, here), here), conjunction)
+  reference = list_grammar.write(@labeled.scheme, @groups(@spans(wanted, here), here), conjunction)
 
   // Only reading it shows whether odd names or labels give it another meaning.
   meant = @locate_all(reference, here) catch refusal { fail refusal.error(reference) }
@@ -101,9 +101,9 @@ fn References.groups(self, spans: [Span], here: Size?) -> List<Group> {
     phrases = @phrases(span.first, here)
     outer: Text? = if phrases.size > 1 { phrases[1..].join(connective) } else { none }
     last: Text? = if span.last > span.first { @labeled.short_label(span.last) } else { none }
-    match wording.read_phrase(phrases[0]) else panic("a phrase has a kind") {
+    match grammar.read_phrase(phrases[0]) else panic("a phrase has a kind") {
       :this(kind) => groups.push(:this(kind))
-      :labeled(kind, first) => list_wording.add_item(edit groups, kind, Item { first, last }, outer)
+      :labeled(kind, first) => list_grammar.add_item(edit groups, kind, Item { first, last }, outer)
     }
   }
 

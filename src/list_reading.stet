@@ -84,7 +84,7 @@ fn References.locate_all(self, reference: Str, here: Size?, barred: [Text] = [])
   single: Size? = @locate(reference, here) catch _ { none }
   if single is some(at) and not @has_first_kind(reference, barred) { return [at] }
 
-  stretches = list_wording.divide(@labeled.scheme, reference, barred) catch unreadable {
+  stretches = list_grammar.divide(@labeled.scheme, reference, barred) catch unreadable {
     fail :no_match(Quote { words: unreadable.words, is_first: unreadable.start == 0 })
   }
 
@@ -96,7 +96,7 @@ fn References.has_first_kind(self, reference: Str, kinds: [Text]) -> Bool {
     first_kind_of(reference.bytes, @labeled.scheme.document.bytes) == kind.bytes
   }
 
-  kinds.any(kind => wording.first_kind(reference, @labeled.scheme.document) == kind)
+  kinds.any(kind => grammar.first_kind(reference, @labeled.scheme.document) == kind)
 }
 
 // Returns the spans of the one way to divide a list in which every item has a meaning.

@@ -13,16 +13,16 @@
 
 import ./capital
 import ./counter { Form }
+import ./grammar {
+  chained, connective, first_kind_in, first_kind_of, is_one_phrase, last_connective, last_kind,
+  pieces_of,
+}
 import ./labels { Labeled, stem_label }
-import ./list_wording { Conjunction, Group, Item, Stretch, begins_with_name }
+import ./list_grammar { Conjunction, Group, Item, Stretch, begins_with_name }
 import ./outline { Outline, Part, encloses, encloses_all_between, enclosing_is_transitive }
 import ./scheme { Scheme }
 import ./series { Series }
 import ./style
-import ./wording {
-  chained, connective, first_kind_in, first_kind_of, is_one_phrase, last_connective, last_kind,
-  pieces_of,
-}
 
 part citing, reading, phrasing, ranges, list_citing, list_reading, sentences
 part proofs/citing, proofs/homes, proofs/sentences
@@ -169,7 +169,7 @@ fn References.locate(self, reference: Str, here: Size?) -> Size fails ReferenceE
     invariant chain_meaning(@labeled, chain.bytes, search)
       == meaning_of(@labeled, reference.bytes, here)
 
-    (front, phrase) = wording.cut_last_phrase(chain)
+    (front, phrase) = grammar.cut_last_phrase(chain)
     found = @read(phrase, search)
     prove match phrase_meaning(@labeled, phrase.bytes, search) {
       :one(at) => found == [at]
@@ -212,7 +212,7 @@ fn References.read(self, phrase: Str, search: Search) -> List<Size> {
     result.has(at) == could_mean(@labeled, phrase.bytes, search, at)
   }
 
-  match wording.read_phrase(phrase) {
+  match grammar.read_phrase(phrase) {
     some(:this(kind)) => if search is :around(here) and @enclosing(kind, here) is some(at) {
       [at]
     } else {
@@ -232,7 +232,7 @@ fn References.follow(self, kind: Str, label: Str, search: Search) -> List<Size> 
     result.has(at) == leads_to(@labeled, kind.bytes, pieces_of(label.bytes), search, at)
   }
 
-  labels = wording.short_labels(label)
+  labels = grammar.short_labels(label)
   var found = @find(kind, labels[0], search)
   for next in 1..labels.size {
     // What's found is what the labels so far lead to.

@@ -2,7 +2,7 @@
 
 import ./capital
 import ./counter { Counter }
-import ./wording { connective, is_safe_kind, last_kind }
+import ./grammar { connective, is_safe_kind, last_kind }
 
 pub type Scheme {
   pub readonly counters: List<Counter>,
@@ -107,7 +107,7 @@ pub fn Scheme.new(
         and every known, found in kinds { found is not none and is_safe_kind(known.bytes) }
       invariant every earlier in counter.kinds[..done] { kinds.get(earlier) == some(some(at)) }
 
-      if not wording.is_citable(kind) { fail :ambiguous_name(kind) }
+      if not grammar.is_citable(kind) { fail :ambiguous_name(kind) }
       declare(edit kinds, kind, at)
     }
   }
@@ -165,7 +165,7 @@ fn all_plurals(kinds: Map<Text, Size?>, given: Map<Text, Text>) -> Map<Text, Tex
     if counter is none { continue }
     plural = given.get(kind) else kind + "s"
     if plural.is_blank() { fail :blank_plural(kind) }
-    if not wording.is_citable(plural) { fail :ambiguous_name(plural) }
+    if not grammar.is_citable(plural) { fail :ambiguous_name(plural) }
     if plural != kind and is_numbered(kinds, plural) { fail :shared_plural(kind, plural) }
     if singulars.get(plural) is some(other) { fail :shared_plural(kind, other) }
     plurals[kind] = plural
@@ -217,11 +217,11 @@ fn could_name_a_part(kinds: Map<Text, Size?>, name: Str) -> Bool {
 
   // A last "of" could be a label in letters, as in "Part of".
   chain = connective + name
-  is_phrase(kinds, wording.cut_last_phrase(chain).1)
+  is_phrase(kinds, grammar.cut_last_phrase(chain).1)
 }
 
 fn is_phrase(kinds: Map<Text, Size?>, words: Str) -> Bool {
-  match wording.read_phrase(words) {
+  match grammar.read_phrase(words) {
     some(:this(kind) | :labeled(kind, _)) => is_numbered(kinds, kind)
     none => false
   }

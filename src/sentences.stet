@@ -72,7 +72,7 @@ fn References.locate_in_sentence(self, reference: Str, here: Size?) -> Size fail
 
   @locate(reference, here) catch :no_match(_) {
     lowered = capital.removed(reference) else fail :no_match(reference)
-    if wording.first_kind(lowered, @labeled.scheme.document) is some(kind)
+    if grammar.first_kind(lowered, @labeled.scheme.document) is some(kind)
         and @labeled.scheme.bars_capital(kind) {
       fail :no_match(reference)
     }
@@ -108,7 +108,7 @@ fn References.locate_all_in_sentence(self, reference: Str, here: Size?) -> List<
       // The failure as written stands, unless the capital is all that stopped the reader.
       if refusal is :no_match(quote)
           and (quote.is_first or not written.is_first)
-          and list_wording.begins_with_group(@labeled.scheme, reference) {
+          and list_grammar.begins_with_group(@labeled.scheme, reference) {
         fail as_written.error(reference)
       }
 

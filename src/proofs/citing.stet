@@ -37,7 +37,7 @@ proof fn this_reads_back(labeled: Labeled, at: Size, here: Size?, front: [u8]?) 
     == read_on(labeled, front, at)
 
   phrase = "this ".bytes + kind_of(labeled, at)
-  wording.this_is_one_phrase(kind_of(labeled, at))
+  grammar.this_is_one_phrase(kind_of(labeled, at))
   prove could_mean(labeled, phrase, :around(here), at)
   last_phrase_is_read_first(labeled, front, phrase, :around(here), at)
   is_not_the_document(labeled, at, chained(front, phrase))
@@ -52,7 +52,7 @@ proof fn phrase_reads_back(labeled: Labeled, at: Size, here: Size?, front: [u8]?
   claim last_kind(chained(front, phrase)) == kind
 
   label_reads_back(labeled, at, here, search)
-  wording.labeled_is_one_phrase(kind, label_of(labeled, at, here))
+  grammar.labeled_is_one_phrase(kind, label_of(labeled, at, here))
 
   prove could_mean(labeled, phrase, search, at)
   last_phrase_is_read_first(labeled, front, phrase, search, at)
@@ -70,7 +70,7 @@ proof fn last_phrase_is_read_first(
   claim chain_meaning(labeled, chained(front, phrase), search) == read_on(labeled, front, at)
   claim last_kind(chained(front, phrase)) == last_kind(phrase) and last_connective(phrase) is none
 
-  wording.chain_comes_apart(front, phrase)
+  grammar.chain_comes_apart(front, phrase)
 }
 
 proof fn label_reads_back(labeled: Labeled, at: Size, here: Size?, search: Search) {
@@ -150,7 +150,7 @@ proof fn is_not_the_document(labeled: Labeled, at: Size, chain: [u8]) {
   claim not chain.ends_with(connective.bytes + labeled.scheme.document.bytes)
 
   if chain.ends_with(connective.bytes + labeled.scheme.document.bytes) {
-    wording.ending_has_last_kind(chain, labeled.scheme.document.bytes)
+    grammar.ending_has_last_kind(chain, labeled.scheme.document.bytes)
   }
 }
 

@@ -30,7 +30,7 @@ pub proof fn capital_keeps_its_kind(references: References, text: Str, here: Siz
   lowered = capital.without_capital(text.bytes) else return
   prove labeled.scheme.is_barred(own)
   prove lowered.starts_with(own + [' '])
-  prove not lowered.starts_with("this ") by { wording.labeled_is_one_phrase(own, []) }
+  prove not lowered.starts_with("this ") by { grammar.labeled_is_one_phrase(own, []) }
   begins_with_its_kind(labeled, text.bytes, here)
   begins_with_its_kind(labeled, lowered, here)
 }

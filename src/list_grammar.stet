@@ -5,7 +5,7 @@
 // every way that fits.
 
 import ./scheme { Scheme }
-import ./wording { connective }
+import ./grammar { connective }
 
 // The word before a list's last item: "and" if it means all of them, or "or" if it means any.
 pub table Conjunction | word: Str {

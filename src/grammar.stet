@@ -3,7 +3,7 @@
 // A reference is a chain of phrases joined by "of". A phrase is a kind and a label, or "this" and a
 // kind. The chain may end with the name of the document.
 
-part proofs/wording
+part proofs/grammar
 
 pub type Phrase = this(kind: Str) | labeled(kind: Str, label: Str)
 

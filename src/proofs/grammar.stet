@@ -1,6 +1,6 @@
 // Phrases that are joined into a chain come apart at the same places.
 
-part of wording
+part of grammar
 
 // Whether a phrase stays in one piece, even after a connective.
 pub spec fn is_one_phrase(phrase: [u8]) -> Bool { not ([' '] + phrase).contains(connective) }
