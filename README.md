@@ -115,7 +115,7 @@ With `begins_sentence: true`, `cite` and `cite_all` make the first letter a capi
 - Names may hold "and", "or", "to" and commas. But if odd names or labels let a list be read in two ways, `cite_all` and `resolve_all` both refuse it as ambiguous. That happens to "clauses 1 and 2 of Schedule 1 or clause 2" if the document is called "Schedule 1 or clause 2". If one of the two ways is a single reference that `resolve` reads, `resolve_all` gives that node, and only `cite_all` refuses.
 
 ## What's proved and what's tested
-The claims are on the public calls, in numbering.stet and src/scheme.stet. The rules that they name are in src/rows.stet for scopes and labels, src/spelling.stet for numerals, src/reading.stet for what a reference means, src/phrasing.stet for how one is worded, and src/sentences.stet for the capital.
+The claims are on the public calls, in numbering.stet and src/scheme.stet. The rules that they name are in src/rows.stet for scopes and labels, src/spec/spelling.stet for numerals, src/spec/meaning.stet for what a reference means, src/spec/wording.stet for how one is worded, and src/sentences.stet for the capital.
 
 **Proved,** for every scheme, list of rows and set of frozen labels:
 - A scheme is never accepted if its document's name or a numbered kind is blank.
@@ -128,12 +128,12 @@ The claims are on the public calls, in numbering.stet and src/scheme.stet. The r
 - Frozen labels are accepted whenever they keep those rules, together with the labels that they're built on. The rules take what a number is from the code, in src/number.stet, so a whole number has to fit in an Int. There's always room. After any insertions that leave the old nodes their kinds, scopes and order, all or some of an edition's labels can be frozen (proved.stet).
 - `cite` words a reference to any numbered node from any node, or from outside, and `resolve` takes it back to its target from there, whether or not it begins a sentence.
 - A single reference ends at the first phrase whose label is clear to its reader, and each "of" names the scope that the label starts in, or else the outermost node that the label is built on which settles it.
-- `resolve` returns what a reader would find by trying src/reading.stet's rules on every node. It fails if any phrase, inner or outer, has no meaning or several.
+- `resolve` returns what a reader would find by trying src/spec/meaning.stet's rules on every node. It fails if any phrase, inner or outer, has no meaning or several.
 - If "Clause 4" has no match as it's written, `resolve` reads it as "clause 4", and so for any first letter from A to Z. The exceptions are a capital that spells another kind or its plural, as in the limits above, and a text that `resolve_all` reads, just as it's written, as something else or as ambiguous. Those have no match.
 - Where "part" and "Part" are both numbered and neither is bracketed, `resolve` never takes "Part 3" to mean a part, whatever nodes the edition has (src/proofs/sentences.stet).
 - Beginning a sentence changes at most a wording's first letter, from a to z into its capital, and never makes a call fail. Such a letter always gets its capital, unless the wording would then begin with one of the scheme's kinds or plurals.
 - The capital never touches a label. That's proved for a single reference (src/proofs/sentences.stet), and only tested for a list.
-- In a single reference "X of Y", X is inside Y, so naming the wrong Part never finds the clause (src/reading.stet). Likewise a list's group that ends in "of Y" means only nodes inside Y, even if it has a range (src/list_reading.stet). Dividing a list into its groups is only tested.
+- In a single reference "X of Y", X is inside Y, so naming the wrong Part never finds the clause (src/spec/meaning.stet). Likewise a list's group that ends in "of Y" means only nodes inside Y, even if it has a range (src/list_reading.stet). Dividing a list into its groups is only tested.
 - The ranges and other items that `cite_all` chooses cover exactly its targets (src/ranges.stet). That they're as long as they can be, and how they're worded, is only tested.
 - `cite_all` words one target just as `cite` does. It fails if it has no targets, or an id that `cite` would refuse.
 - `resolve_all` gives just the node that `resolve` finds, if it finds one, and always gives numbered nodes in reading order, each once. Which nodes a list means is only tested.

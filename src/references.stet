@@ -24,7 +24,7 @@ import ./scheme { Scheme }
 import ./series { Series }
 import ./style
 
-part citing, reading, phrasing, ranges, list_citing, list_reading, sentences
+part citing, spec/meaning, spec/wording, ranges, list_citing, list_reading, sentences
 part proofs/citing, proofs/homes, proofs/sentences
 
 pub type References {

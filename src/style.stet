@@ -6,7 +6,7 @@
 
 import ./number { Number, Whole, is_suffix }
 
-part spelling, proofs/style
+part spec/spelling, proofs/style
 
 pub type Style = arabic | lower_letters | upper_letters | lower_roman | upper_roman
 
