@@ -2,12 +2,6 @@
 
 part of references
 
-pub data NoTargets {}
-
-NoTargets is Shown {
-  fn text(self) -> Text { "a reference needs at least one target" }
-}
-
 pub fn References.cite_all(
   self,
   targets: [Text],
