@@ -35,7 +35,7 @@ fn References.target(self, id: Str) -> Size fails ReferenceError {
 
 // Returns the phrases that lead to a part from `here`, innermost first.
 fn References.phrases(self, target: Size, here: Size?) -> List<Text> {
-  require target < @bases.size and @has(:around(here))
+  require target < @bases.size and @has_place(here)
 
   claim joined(result) == wording_of(@labeled, target, here)
   claim result.size > 0 and has_a_numbered_kind(@labeled, result[0].bytes)
@@ -139,7 +139,7 @@ fn References.outer(self, at: Size) -> Size? {
 
 // Whether a part is the only one of its kind that its short label could mean.
 fn References.is_only(self, at: Size, label: Str, search: Search) -> Bool {
-  require at < @bases.size and @has(search)
+  require at < @bases.size and @has_place(search.place())
 
   claim if label == @labeled.printed(at) { result == is_clear(@labeled, at, search) }
 

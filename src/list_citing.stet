@@ -82,7 +82,7 @@ fn References.targets(self, ids: [Text]) -> List<Size> fails ReferenceError {
 
 // Words each span as its first part is worded, and puts it with the one before if they're alike.
 fn References.groups(self, spans: [Span], here: Size?) -> List<Group> {
-  require @has(:around(here))
+  require @has_place(here)
   proved require are_parts(@labeled.outline.parts, spans)
 
   claim never panics

@@ -61,7 +61,7 @@ pub fn References.resolve_all(self, reference: Str, from: Str?) -> List<Text> fa
 // beginning with one of the `barred` kinds and plurals.
 fn References.locate_all(self, reference: Str, here: Size?, barred: [Text] = []) -> List<Size>
     fails Refusal {
-  require @has(:around(here))
+  require @has_place(here)
 
   claim if meaning_of(@labeled, reference.bytes, here) is :one(at)
       and not @has_first_kind(reference, barred) {
@@ -102,7 +102,7 @@ fn References.has_first_kind(self, reference: Str, kinds: [Text]) -> Bool {
 // Returns the spans of the one way to divide a list in which every item has a meaning.
 fn References.only_reading(self, reference: Str, stretches: [Stretch], here: Size?) -> List<Span>
     fails Refusal {
-  require @has(:around(here))
+  require @has_place(here)
   proved require every stretch in stretches { stretch.is_sound() }
 
   claim if succeeds { are_parts(@labeled.outline.parts, result) }
@@ -145,7 +145,7 @@ fn References.only_reading(self, reference: Str, stretches: [Stretch], here: Siz
 // Fails at the first item that has no meaning.
 fn References.read_group(self, group: Group, here: Size?, is_first: Bool) -> GroupMeaning
     fails Refusal {
-  require @has(:around(here))
+  require @has_place(here)
   proved require group.is_sound()
 
   claim if succeeds { are_parts(@labeled.outline.parts, result.spans) }
@@ -195,9 +195,9 @@ fn References.read_group(self, group: Group, here: Size?, is_first: Bool) -> Gro
 
 // Returns where a group's labels are looked up, given what follows its "of".
 fn References.search_in(self, outer: Text?, here: Size?) -> Search fails ReferenceError {
-  require @has(:around(here))
+  require @has_place(here)
 
-  claim if succeeds { @has(result) }
+  claim if succeeds { @has_place(result.place()) }
 
   chain = outer else return :around(here)
   if chain == @labeled.scheme.document { :within(none) } else { :within(@locate(chain, here)) }
@@ -206,7 +206,7 @@ fn References.search_in(self, outer: Text?, here: Size?) -> Search fails Referen
 type ItemMeaning = one(Span) | nothing | several
 
 fn References.read_item(self, kind: Str, item: Item, search: Search) -> ItemMeaning {
-  require @has(search)
+  require @has_place(search.place())
 
   // It starts at the one part that its first label would mean alone.
   claim if result is :one(span) {

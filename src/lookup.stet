@@ -12,9 +12,15 @@ part of references
 // Where a phrase is looked up: around the place where it stands, or in the one that follows "of".
 type Search = around(Size?) | within(Size?)
 
+fn Search.place(self) -> Size? {
+  match self {
+    :around(place) | :within(place) => place
+  }
+}
+
 // Returns the parts that a label such as 4(2)(b) leads to, if its 4 is of this kind.
 fn References.follow(self, kind: Str, label: Str, search: Search) -> List<Size> {
-  require @has(search)
+  require @has_place(search.place())
 
   claim has_no_repeats(result)
   claim every at: Size {
@@ -77,7 +83,7 @@ fn References.enclosing(self, kind: Str, here: Size?) -> Size? {
 
 // Returns the parts of a kind that have a short label.
 fn References.find(self, kind: Str, label: Str, search: Search) -> List<Size> {
-  require @has(search)
+  require @has_place(search.place())
 
   claim has_no_repeats(result)
   claim every at: Size {
@@ -212,7 +218,7 @@ fn References.surroundings(self, at: Size) -> List<Size> {
 }
 
 fn References.nearest_home(self, counter: Size, here: Size?) -> Size? {
-  require @has(:around(here))
+  require @has_place(here)
 
   claim result == nearest_home_of(@labeled, counter, here)
 

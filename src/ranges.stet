@@ -36,7 +36,7 @@ const shortest_range = 3
 
 // Returns the items of a list of these parts, which are in reading order.
 fn References.spans(self, targets: [Size], here: Size?) -> List<Span> {
-  require targets.all(at => at < @bases.size) and @has(:around(here))
+  require targets.all(at => at < @bases.size) and @has_place(here)
 
   claim are_parts(@labeled.outline.parts, result)
 

@@ -19,7 +19,7 @@ pub fn References.resolve(self, reference: Str, from: Str?) -> Text fails Refere
 
 // Returns the part that a reference means at a place, just as it's written.
 fn References.locate(self, reference: Str, here: Size?) -> Size fails ReferenceError {
-  require @has(:around(here))
+  require @has_place(here)
 
   claim match meaning_of(@labeled, reference.bytes, here) {
     :one(at) => succeeds and result == at and at < @bases.size
@@ -72,7 +72,7 @@ fn References.standpoint(self, from: Str?) -> Size? fails ReferenceError {
 
 // Returns every part that one phrase could mean.
 fn References.read(self, phrase: Str, search: Search) -> List<Size> {
-  require @has(search)
+  require @has_place(search.place())
 
   claim has_no_repeats(result)
   claim every at: Size {

@@ -123,9 +123,5 @@ fn References.named(self, home: Size?, label: Str) -> [Size] {
   @by_name.get((home, label)) else []
 }
 
-// Whether a search starts from one of this document's parts, or from the document.
-fn References.has(self, search: Search) -> Bool {
-  match search {
-    :around(place) | :within(place) => (place else -1) < @bases.size
-  }
-}
+// Whether a place is one of this document's parts, or is the document.
+fn References.has_place(self, place: Size?) -> Bool { (place else -1) < @bases.size }

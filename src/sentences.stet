@@ -15,7 +15,7 @@ pub spec fn is_opening(labeled: Labeled, plain: [u8], opening: [u8]) -> Bool {
 
 // Returns a part's wording as it begins a sentence.
 fn References.begin_sentence(self, take reference: Text, target: Size, here: Size?) -> Text {
-  require @has(:around(here))
+  require @has_place(here)
 
   claim if meaning_of(@labeled, (old reference).bytes, here) == :one(target) {
     is_opening(@labeled, (old reference).bytes, result.bytes)
@@ -34,7 +34,7 @@ fn References.begin_sentence_with_list(
   targets: [Size],
   here: Size?,
 ) -> Text {
-  require @has(:around(here))
+  require @has_place(here)
 
   claim if (@locate_all(old list, here) succeeds) and @locate_all(old list, here) == targets {
     is_opening(@labeled, (old list).bytes, result.bytes)
@@ -62,7 +62,7 @@ pub spec fn References.meaning_in_sentence(self, reference: Str, here: Size?) ->
 
 // Returns the part that a reference means at a place, where it may begin a sentence.
 fn References.locate_in_sentence(self, reference: Str, here: Size?) -> Size fails ReferenceError {
-  require @has(:around(here))
+  require @has_place(here)
 
   claim match @meaning_in_sentence(reference, here) {
     :one(at) => succeeds and result == at and at < @bases.size
@@ -89,7 +89,7 @@ fn References.locate_in_sentence(self, reference: Str, here: Size?) -> Size fail
 // Whether a text, just as it's written, is a list that could mean anything but this one part. With
 // the kinds "Clause" and "clauses 1 and", "Clauses 1 and 2" is such a list, and keeps that meaning.
 fn References.is_another_list(self, reference: Str, at: Size, here: Size?) -> Bool {
-  require @has(:around(here))
+  require @has_place(here)
 
   listed = @locate_all(reference, here) catch e { return e is not :no_match(_) }
   listed != [at]
@@ -98,7 +98,7 @@ fn References.is_another_list(self, reference: Str, at: Size, here: Size?) -> Bo
 // Returns the parts that a list means at a place, where it may begin a sentence.
 fn References.locate_all_in_sentence(self, reference: Str, here: Size?) -> List<Size>
     fails ReferenceError {
-  require @has(:around(here))
+  require @has_place(here)
 
   @locate_all(reference, here) catch as_written {
     :no_match(written) = as_written else fail as_written.error(reference)

@@ -16,7 +16,7 @@ pub proof fn capital_keeps_its_kind(references: References, text: Str, here: Siz
   spec labeled = references.labeled
 
   require labeled.scheme.plurals.has(kind), labeled.scheme.counter_for(kind).form != :bracketed
-  require text.bytes.starts_with(kind.bytes + [' ']), references.has(:around(here))
+  require text.bytes.starts_with(kind.bytes + [' ']), references.has_place(here)
 
   claim if references.meaning_in_sentence(text, here) is :one(at)
       and form_of(labeled, at) != :bracketed {
