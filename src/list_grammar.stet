@@ -19,6 +19,10 @@ pub data Item { first: Text, last: Text? = none }
 // The kind is singular, however it's written. `outer` is what follows "of".
 pub type Group = this(kind: Text) | labeled(kind: Text, items: List<Item>, outer: Text?)
 
+// The words that begin a group, and where they stand. `name` is the kind or the plural that its
+// labels follow, or none for "this" and a kind.
+pub data Head { kind: Str, name: Str?, start: Size, end: Size } where start <= end
+
 // A group in a text, and where the one after it starts, unless it ends the text.
 pub data Stretch { group: Group, start: Size, next: Size? }
 
@@ -127,33 +131,60 @@ pub spec fn begins_with_name(scheme: Scheme, text: [u8]) -> Bool {
   }
 }
 
+// Returns each head that the text has here. With ordinary names, there's at most one.
+pub fn heads_at(scheme: Scheme, text: Str, start: Size) -> List<Head> {
+  from scheme
+
+  claim if start == 0 and result.size > 0 { could_begin_list(scheme, text) }
+
+  var heads = List<Head>()
+  for kind, plural in scheme.plurals {
+    invariant if start == 0 and heads.size > 0 { could_begin_list(scheme, text) }
+
+    if after(text, start, ["this ", kind]) is some(end) {
+      heads.push(Head { kind, name: none, start, end })
+    }
+
+    if after(text, start, [kind, " "]) is some(end) {
+      heads.push(Head { kind, name: kind, start, end })
+    }
+
+    if plural != kind and after(text, start, [plural, " "]) is some(end) {
+      heads.push(Head { kind, name: plural, start, end })
+    }
+  }
+
+  heads
+}
+
 spec fn could_begin_list(scheme: Scheme, text: Str) -> Bool {
   text.bytes.starts_with("this ") or begins_with_name(scheme, text.bytes)
 }
 
-// Returns each group that's part of some way to divide the whole text, in the order of their
-// starts. With ordinary names, there's only one way. The first group can't have a `barred` name.
-pub fn divide(scheme: Scheme, text: Str, barred: [Text] = []) -> List<Stretch> fails Unreadable {
+// Divides a text that begins with one of these heads. Returns each group that's part of some way to
+// divide all of it, in the order of their starts. With ordinary names, there's only one way.
+pub fn divide(scheme: Scheme, text: Str, first_heads: [Head]) -> List<Stretch> fails Unreadable {
   claim never panics
   claim terminates
   claim if succeeds {
     every stretch in result { stretch.is_sound() }
   }
 
-  claim if succeeds { could_begin_list(scheme, text) }
+  claim if succeeds { first_heads.size > 0 }
 
   var links = List<Link>(), drafts = List<Draft>(), starts = Set<Size>.of([0]), furthest = 0
   for start in 0..text.size {
     invariant lead_back(links) and every draft in drafts { draft.is_sound(text, links.size) }
     invariant every at in starts { at == 0 or follows_a_space(text, at) }
-    invariant could_begin_list(scheme, text)
-      or (drafts.is_empty() and every at in starts { at == 0 })
+    invariant first_heads.size > 0 or (drafts.is_empty() and every at in starts { at == 0 })
 
     if not starts.has(start) { continue }
     furthest = start
-    for draft in drafts_at(scheme, text, start, if start == 0 { barred } else { [] }, edit links) {
+    known = drafts.size
+    heads: [Head] = if start == 0 { first_heads } else { heads_at(scheme, text, start) }
+    for head in heads { add_drafts(scheme, text, head, edit links, edit drafts) }
+    for draft in drafts[known..] {
       if draft.next is some(next) { starts.add(next) }
-      drafts.push(draft)
     }
   }
 
@@ -174,56 +205,45 @@ pub fn divide(scheme: Scheme, text: Str, barred: [Text] = []) -> List<Stretch> f
 
 // Whether a text begins with a group, whatever comes after that.
 pub fn begins_with_group(scheme: Scheme, text: Str) -> Bool {
-  var links = List<Link>()
-  not drafts_at(scheme, text, 0, [], edit links).is_empty()
+  heads_at(scheme, text, 0).any(head => {
+    var links = List<Link>(), drafts = List<Draft>()
+    add_drafts(scheme, text, head, edit links, edit drafts)
+    not drafts.is_empty()
+  })
 }
 
-// Returns each group that could start here, with any name but those that are `barred`.
-fn drafts_at(
+// Adds each group that could begin with this head.
+fn add_drafts(
   scheme: Scheme,
   text: Str,
-  start: Size,
-  barred: [Text],
+  head: Head,
   edit links: List<Link>,
-) -> List<Draft> {
-  from scheme, text
+  edit drafts: List<Draft>,
+) {
+  from text, head
 
-  proved require lead_back(links)
+  proved require lead_back(links) and every draft in drafts { draft.is_sound(text, links.size) }
 
-  claim lead_back(links) and links.size >= old links.size
-  claim every draft in result { draft.is_sound(text, links.size) }
-  claim if start == 0 and result.size > 0 { could_begin_list(scheme, text) }
+  claim lead_back(links) and every draft in drafts { draft.is_sound(text, links.size) }
+  claim drafts.size >= old drafts.size
 
-  var drafts = List<Draft>()
-  for kind, plural in scheme.plurals {
-    invariant every draft in drafts { draft.is_sound(text, links.size) }
-    invariant if start == 0 and drafts.size > 0 { could_begin_list(scheme, text) }
-
-    if after(text, start, ["this ", kind]) is some(end) {
-      for next in sequels(text, end) {
-        drafts.push(Draft { kind, last_link: none, outer: none, start, next })
-      }
+  kind = head.kind
+  start = head.start
+  if head.name is none {
+    for next in sequels(text, head.end) {
+      drafts.push(Draft { kind, last_link: none, outer: none, start, next })
     }
 
-    known = links.size
-    if after(text, start, [kind, " "]) is some(at) and not barred.has(kind) {
-      link_items(text, at, edit links)
-    }
-
-    if plural != kind and after(text, start, [plural, " "]) is some(at) and not barred.has(plural) {
-      link_items(text, at, edit links)
-    }
-
-    for last_link in known..links.size {
-      for (outer, end) in endings(scheme, text, links[last_link].end) {
-        for next in sequels(text, end) {
-          drafts.push(Draft { kind, last_link, outer, start, next })
-        }
-      }
-    }
+    return
   }
 
-  drafts
+  known = links.size
+  link_items(text, head.end, edit links)
+  for last_link in known..links.size {
+    for (outer, end) in endings(scheme, text, links[last_link].end) {
+      for next in sequels(text, end) { drafts.push(Draft { kind, last_link, outer, start, next }) }
+    }
+  }
 }
 
 // Adds a link for each item that could be in a group whose first label starts here. The chain forks

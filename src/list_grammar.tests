@@ -3,7 +3,8 @@ import ./counter { Counter }
 // Each group that a text could hold, with its kind, its items and its "of" part set apart.
 fn divided(text: Str, document: Str = "these Terms and Conditions") -> List<Text> {
   kinds: List<Text> = ["clause", "Schedule", "answer", "question and answer", "note, to table"]
-  divide(Scheme([Counter { kinds }], document: document), text).map(stretch => match stretch.group {
+  scheme = Scheme([Counter { kinds }], document: document)
+  divide(scheme, text, heads_at(scheme, text, 0)).map(stretch => match stretch.group {
     :this(kind) => "this|{kind}"
     :labeled(kind, items, outer) => {
       labels =
@@ -36,6 +37,16 @@ test "every way to divide a list is given" {
   expect divided("clause 1 and question and answer 2")
     == ["clause|1|", "clause|1 question|", "question and answer|2|", "answer|2|"]
   expect divided("clause 1 of Schedule 1 or clause 2", document: "Schedule 1 or clause 2").size == 3
+}
+
+test "a list is only divided from the heads that it's given" {
+  scheme = Scheme([Counter { kinds: ["note", "note 1 and table", "table"] }])
+  text = "note 1 and table 2"
+  heads = heads_at(scheme, text, 0)
+  expect heads.map(head => head.kind) == ["note", "note 1 and table"]
+  expect divide(scheme, text, heads[1..]).map(stretch => stretch.group)
+    == [:labeled("note 1 and table", [Item { first: "2" }], none)]
+  expect divide(scheme, text, []) fails Unreadable { words: "note 1", start: 0 }
 }
 
 test "words that are no item are quoted" {

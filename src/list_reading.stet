@@ -57,17 +57,11 @@ pub fn References.resolve_all(self, reference: Str, from: Str?) -> List<Text> fa
   found.map(at => @part(at).id)
 }
 
-// Returns the parts that a list means at a place, just as it's written. It's never read as
-// beginning with one of the `barred` kinds and plurals.
-fn References.locate_all(self, reference: Str, here: Size?, barred: [Text] = []) -> List<Size>
-    fails Refusal {
+// Returns the parts that a list means at a place, just as it's written.
+fn References.locate_all(self, reference: Str, here: Size?) -> List<Size> fails Refusal {
   require @has_place(here)
 
-  claim if meaning_of(@labeled, reference.bytes, here) is :one(at)
-      and not @has_first_kind(reference, barred) {
-    succeeds and result == [at]
-  }
-
+  claim if meaning_of(@labeled, reference.bytes, here) is :one(at) { succeeds and result == [at] }
   claim if succeeds {
     is_rising(result) and every at in result { at < @bases.size }
   }
@@ -82,21 +76,19 @@ fn References.locate_all(self, reference: Str, here: Size?, barred: [Text] = [])
 
   // What has a meaning as a single reference keeps it, even if odd names make it a list too.
   single: Size? = @locate(reference, here) catch _ { none }
-  if single is some(at) and not @has_first_kind(reference, barred) { return [at] }
+  if single is some(at) { return [at] }
+  @read_list(reference, list_grammar.heads_at(@labeled.scheme, reference, 0), here)
+}
 
-  stretches = list_grammar.divide(@labeled.scheme, reference, barred) catch unreadable {
+// Returns the parts that a text means as a list that begins with one of these heads.
+fn References.read_list(self, list: Str, heads: [Head], here: Size?) -> List<Size> fails Refusal {
+  require @has_place(here)
+
+  stretches = list_grammar.divide(@labeled.scheme, list, heads) catch unreadable {
     fail :no_match(Quote { words: unreadable.words, is_first: unreadable.start == 0 })
   }
 
-  @covered(@only_reading(reference, stretches, here))
-}
-
-fn References.has_first_kind(self, reference: Str, kinds: [Text]) -> Bool {
-  claim result == any kind in kinds {
-    first_kind_of(reference.bytes, @labeled.scheme.document.bytes) == kind.bytes
-  }
-
-  kinds.any(kind => grammar.first_kind(reference, @labeled.scheme.document) == kind)
+  @covered(@only_reading(list, stretches, here))
 }
 
 // Returns the spans of the one way to divide a list in which every item has a meaning.

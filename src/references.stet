@@ -13,7 +13,7 @@ import ./grammar {
   pieces_of,
 }
 import ./labels { Labeled, stem_label }
-import ./list_grammar { Conjunction, Group, Item, Stretch, begins_with_name }
+import ./list_grammar { Conjunction, Group, Head, Item, Stretch, begins_with_name }
 import ./outline { Outline, Part, encloses, encloses_all_between, enclosing_is_transitive }
 import ./scheme { Scheme }
 import ./series { Series }

@@ -72,10 +72,7 @@ fn References.locate_in_sentence(self, reference: Str, here: Size?) -> Size fail
 
   @locate(reference, here) catch :no_match(_) {
     lowered = capital.removed(reference) else fail :no_match(reference)
-    if grammar.first_kind(lowered, @labeled.scheme.document) is some(kind)
-        and @labeled.scheme.bars_capital(kind) {
-      fail :no_match(reference)
-    }
+    if begins_with_barred_kind(@labeled.scheme, lowered) { fail :no_match(reference) }
 
     at = @locate(lowered, here) catch e {
       fail if e is :ambiguous(_) { :ambiguous(reference) } else { :no_match(reference) }
@@ -104,7 +101,7 @@ fn References.locate_all_in_sentence(self, reference: Str, here: Size?) -> List<
     :no_match(written) = as_written else fail as_written.error(reference)
     lowered = capital.removed(reference) else fail as_written.error(reference)
 
-    @locate_all(lowered, here, barred_names(@labeled.scheme, lowered)) catch refusal {
+    @locate_all_lowered(lowered, here) catch refusal {
       // The failure as written stands, unless the capital is all that stopped the reader.
       if refusal is :no_match(quote)
           and (quote.is_first or not written.is_first)
@@ -117,20 +114,34 @@ fn References.locate_all_in_sentence(self, reference: Str, here: Size?) -> List<
   }
 }
 
-// Returns the kinds and plurals that a text might begin with, and that never take a capital.
-fn barred_names(scheme: Scheme, text: Str) -> List<Text> {
-  claim every name in result {
-    scheme.is_barred(name.bytes) and text.bytes.starts_with(name.bytes + [' '])
+// Does what `locate_all` does, for a text whose capital has been taken off. So neither as a single
+// reference nor as a list may it begin with a name whose capital is barred.
+fn References.locate_all_lowered(self, lowered: Str, here: Size?) -> List<Size> fails Refusal {
+  require @has_place(here)
+
+  claim if meaning_of(@labeled, lowered.bytes, here) is :one(at)
+      and not begins_with_barred_kind(@labeled.scheme, lowered) {
+    succeeds and result == [at]
   }
 
-  var barred = List<Text>()
-  for kind, plural in scheme.plurals {
-    for name in [kind[..], plural[..]] {
-      if text.starts_with(name) and text.get(name.size) == ' ' and scheme.bars_capital(name) {
-        barred.push(name)
-      }
-    }
+  claim if succeeds {
+    is_rising(result) and every at in result { at < @bases.size }
   }
 
-  barred
+  scheme = @labeled.scheme
+  single: Size? = @locate(lowered, here) catch _ { none }
+  if single is some(at) and not begins_with_barred_kind(scheme, lowered) { return [at] }
+
+  var heads = list_grammar.heads_at(scheme, lowered, 0)
+  heads.retain(head => not is_barred_name(scheme, head.name))
+  @read_list(lowered, heads, here)
+}
+
+fn begins_with_barred_kind(scheme: Scheme, reference: Str) -> Bool {
+  is_barred_name(scheme, grammar.first_kind(reference, scheme.document))
+}
+
+// Whether the name that a text begins with never takes a capital. "this clause" begins with none.
+fn is_barred_name(scheme: Scheme, first_name: Str?) -> Bool {
+  first_name is some(name) and scheme.bars_capital(name)
 }
