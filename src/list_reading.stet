@@ -5,22 +5,10 @@ part of references
 // Why a list can't be read.
 type Refusal = no_match(Quote) | ambiguous(Quote)
 
-// The words at fault, and whether the list begins with that item. A later one may look the same.
-data Quote { words: Text, is_first: Bool }
-
 fn Refusal.error(self, list: Str) -> ReferenceError {
   match self {
     :no_match(quote) => :no_match(quote.spelled_as_in(list))
     :ambiguous(quote) => :ambiguous(quote.spelled_as_in(list))
-  }
-}
-
-// A first item that's quoted just as it stands has the list's capital, even if it was read without.
-fn Quote.spelled_as_in(self, list: Str) -> Text {
-  if @is_first and capital.added(@words) is some(opening) and list.starts_with(opening) {
-    opening
-  } else {
-    @words
   }
 }
 

@@ -15,6 +15,7 @@ import ./grammar {
 import ./labels { Labeled, stem_label }
 import ./list_grammar { Conjunction, Group, Head, Item, Stretch, begins_with_name }
 import ./outline { Outline, Part, encloses, encloses_all_between, enclosing_is_transitive }
+import ./quotes { Quote }
 import ./scheme { Scheme }
 import ./series { Series }
 import ./style

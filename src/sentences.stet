@@ -102,14 +102,9 @@ fn References.locate_all_in_sentence(self, reference: Str, here: Size?) -> List<
     lowered = capital.removed(reference) else fail as_written.error(reference)
 
     @locate_all_lowered(lowered, here) catch refusal {
-      // The failure as written stands, unless the capital is all that stopped the reader.
-      if refusal is :no_match(quote)
-          and (quote.is_first or not written.is_first)
-          and list_grammar.begins_with_group(@labeled.scheme, reference) {
-        fail as_written.error(reference)
-      }
-
-      fail refusal.error(reference)
+      :no_match(quote) = refusal else fail refusal.error(reference)
+      chosen = quotes.choose(@labeled.scheme, reference, written, quote)
+      fail Refusal.no_match(chosen).error(reference)
     }
   }
 }
