@@ -46,7 +46,7 @@ pub fn References.cite_all(
   reference = list_grammar.write(@labeled.scheme, @groups(@spans(wanted, here), here), conjunction)
 
   // Only reading it shows whether odd names or labels give it another meaning.
-  meant = @locate_all(reference, here) catch refusal { fail refusal.error(reference) }
+  meant = @locate_all(reference, here).only(reference)
   if meant != wanted { fail :ambiguous(reference) }
   if begins_sentence { @begin_sentence_with_list(reference, wanted, here) } else { reference }
 }

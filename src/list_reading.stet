@@ -2,22 +2,22 @@
 
 part of references
 
-// Why a list can't be read.
-type Refusal = no_match(Quote) | ambiguous(Quote)
+// What a list means, or a group or an item in one. Unless that's just one thing, it has the words
+// at fault. Words that mean nothing are blamed before any that mean several things.
+type ListMeaning<T> = one(T) | nothing(Quote) | several(Quote)
 
-fn Refusal.error(self, list: Str) -> ReferenceError {
-  match self {
-    :no_match(quote) => :no_match(quote.spelled_as_in(list))
-    :ambiguous(quote) => :ambiguous(quote.spelled_as_in(list))
+// Returns the one meaning, or else fails with the words at fault as this list spells them.
+fn ListMeaning.only(take self, list: Str) -> T fails ReferenceError {
+  match take self {
+    :one(meant) => meant
+    :nothing(quote) => fail :no_match(quote.spelled_as_in(list))
+    :several(quote) => fail :ambiguous(quote.spelled_as_in(list))
   }
 }
 
-// What a group means. If any item has several meanings, `doubt` quotes the first such.
-type GroupMeaning { spans: List<Span>, doubt: Quote? }
-
 // A way to read a list up to the end of a group, which starts at `start`. It has a rival if another
 // way gets to the same place.
-type Reading { meaning: GroupMeaning, start: Size, has_rival: Bool }
+type Reading { meaning: ListMeaning<List<Span>>, start: Size, has_rival: Bool }
 
 pub spec fn are_in_reading_order(labeled: Labeled, ids: [Text]) -> Bool {
   every j, id in ids {
@@ -31,75 +31,82 @@ pub spec fn are_in_reading_order(labeled: Labeled, ids: [Text]) -> Bool {
 pub fn References.resolve_all(self, reference: Str, from: Str?) -> List<Text> fails ReferenceError {
   spec place = part_at(@labeled, from)
   claim succeeds
-    == (is_place(@labeled, from) and (@locate_all_in_sentence(reference, place) succeeds))
-  claim if succeeds {
+    == (is_place(@labeled, from) and @locate_all_in_sentence(reference, place) is :one(_))
+  claim if succeeds and @locate_all_in_sentence(reference, place) is :one(parts) {
     every id: Text {
-      result.has(id)
-        == (@labeled.outline.find(id) is some(at)
-          and @locate_all_in_sentence(reference, place).has(at))
+      result.has(id) == (@labeled.outline.find(id) is some(at) and parts.has(at))
     }
   }
 
   here = @standpoint(from)
-  found = @locate_all_in_sentence(reference, here)
+  found = @locate_all_in_sentence(reference, here).only(reference)
   found.map(at => @part(at).id)
 }
 
 // Returns the parts that a list means at a place, just as it's written.
-fn References.locate_all(self, reference: Str, here: Size?) -> List<Size> fails Refusal {
+fn References.locate_all(self, reference: Str, here: Size?) -> ListMeaning<List<Size>> {
   require @has_place(here)
 
-  claim if meaning_of(@labeled, reference.bytes, here) is :one(at) { succeeds and result == [at] }
-  claim if succeeds {
-    is_rising(result) and every at in result { at < @bases.size }
+  claim if meaning_of(@labeled, reference.bytes, here) is :one(at) { result == :one([at]) }
+  claim if result is :one(found) {
+    is_rising(found) and every at in found { at < @bases.size }
   }
 
   // A capital that spells no name has no match as it's written.
   claim if capital.without_capital(reference.bytes) is not none
       and not begins_with_name(@labeled.scheme, reference.bytes) {
-    fails :no_match(_)
+    result is :nothing(_)
   }
 
   proof capital_alone_means_nothing(@labeled, reference.bytes, here)
 
   // What has a meaning as a single reference keeps it, even if odd names make it a list too.
   single: Size? = @locate(reference, here) catch _ { none }
-  if single is some(at) { return [at] }
+  if single is some(at) { return :one([at]) }
   @read_list(reference, list_grammar.heads_at(@labeled.scheme, reference, 0), here)
 }
 
 // Returns the parts that a text means as a list that begins with one of these heads.
-fn References.read_list(self, list: Str, heads: [Head], here: Size?) -> List<Size> fails Refusal {
+fn References.read_list(self, list: Str, heads: [Head], here: Size?) -> ListMeaning<List<Size>> {
   require @has_place(here)
 
   stretches = list_grammar.divide(@labeled.scheme, list, heads) catch unreadable {
-    fail :no_match(Quote { words: unreadable.words, is_first: unreadable.start == 0 })
+    return :nothing(Quote { words: unreadable.words, is_first: unreadable.start == 0 })
   }
 
-  @covered(@only_reading(list, stretches, here))
+  match take @only_reading(list, stretches, here) {
+    :one(spans) => :one(@covered(spans))
+    :nothing(quote) => :nothing(quote)
+    :several(quote) => :several(quote)
+  }
 }
 
 // Returns the spans of the one way to divide a list in which every item has a meaning.
-fn References.only_reading(self, reference: Str, stretches: [Stretch], here: Size?) -> List<Span>
-    fails Refusal {
+fn References.only_reading(
+  self,
+  reference: Str,
+  stretches: [Stretch],
+  here: Size?,
+) -> ListMeaning<List<Span>> {
   require @has_place(here)
   proved require every stretch in stretches { stretch.is_sound() }
 
-  claim if succeeds { are_parts(@labeled.outline.parts, result) }
+  claim if result is :one(spans) { are_parts(@labeled.outline.parts, spans) }
 
   whole = Quote { words: reference, is_first: true }
 
   // Readings are kept by where their next group starts, or under none if they reach the end.
-  var readings = Map<Size?, Reading>(), failure = Refusal.no_match(whole)
+  var readings = Map<Size?, Reading>(), failure = whole
   for stretch in stretches {
     invariant every next, reading in readings {
-      are_parts(@labeled.outline.parts, reading.meaning.spans)
+      (reading.meaning is not :one(spans) or are_parts(@labeled.outline.parts, spans))
         and if next is some(end) { reading.start < end }
     }
 
     if stretch.start > 0 and not readings.has(stretch.start) { continue }
-    meaning = @read_group(stretch.group, here, is_first: stretch.start == 0) catch e {
-      failure = e
+    meaning = @read_group(stretch.group, here, is_first: stretch.start == 0)
+    if meaning is :nothing(quote) {
+      failure = quote
       continue
     }
 
@@ -107,68 +114,70 @@ fn References.only_reading(self, reference: Str, stretches: [Stretch], here: Siz
     readings[stretch.next] = Reading { meaning, start: stretch.start, has_rival }
   }
 
-  if not readings.has(none) { fail failure }
+  if not readings.has(none) { return :nothing(failure) }
   var spans = List<Span>(), doubt: Quote? = none, place: Size? = none
   while readings.get(place) is some(reading) {
     decreases if place is some(end) { Int(end) } else { Int.max_value() }
 
-    if reading.has_rival { fail :ambiguous(whole) }
-    spans.extend(reading.meaning.spans)
-    doubt = reading.meaning.doubt else doubt
+    if reading.has_rival { return :several(whole) }
+    if reading.meaning is :one(more) { spans.extend(more) }
+    if reading.meaning is :several(quote) { doubt = quote }
     place = reading.start
   }
 
-  if doubt is some(quote) { fail :ambiguous(quote) }
-  spans
+  if doubt is some(quote) { :several(quote) } else { :one(spans) }
 }
 
-// Fails at the first item that has no meaning.
-fn References.read_group(self, group: Group, here: Size?, is_first: Bool) -> GroupMeaning
-    fails Refusal {
+// Blames the first item that has no meaning, or else the first that has several.
+fn References.read_group(
+  self,
+  group: Group,
+  here: Size?,
+  is_first: Bool,
+) -> ListMeaning<List<Span>> {
   require @has_place(here)
   proved require group.is_sound()
 
-  claim if succeeds { are_parts(@labeled.outline.parts, result.spans) }
+  claim if result is :one(spans) { are_parts(@labeled.outline.parts, spans) }
 
   // A group that ends in "of Y" means only parts inside Y.
-  claim if succeeds
+  claim if result is :one(spans)
       and group is :labeled(_, _, some(chain))
       and chain != @labeled.scheme.document
       and meaning_of(@labeled, chain.bytes, here) is :one(named) {
-    every span in result.spans { lies_inside(@labeled.outline.parts, span, named) }
+    every span in spans { lies_inside(@labeled.outline.parts, span, named) }
   }
 
   match group {
     :this(kind) => {
-      at = @enclosing(kind, here) else fail :no_match(Quote { words: "this {kind}", is_first })
-      GroupMeaning { spans: [Span { first: at, last: at }], doubt: none }
+      at = @enclosing(kind, here) else return :nothing(Quote { words: "this {kind}", is_first })
+      :one([Span { first: at, last: at }])
     }
     :labeled(kind, items, outer) => {
       search = @search_in(outer, here) catch e {
         quote = Quote { words: items[0].alone(kind, outer), is_first }
-        if e is :ambiguous(_) { return GroupMeaning { spans: [], doubt: quote } }
-        fail :no_match(quote)
+        return if e is :ambiguous(_) { :several(quote) } else { :nothing(quote) }
       }
 
-      var meaning = GroupMeaning { spans: [], doubt: none }
+      var spans = List<Span>(), first_doubt: Quote? = none
       for done, item in items {
-        invariant are_parts(@labeled.outline.parts, meaning.spans)
+        invariant are_parts(@labeled.outline.parts, spans)
         invariant if search is :within(some(named)) {
-          every span in meaning.spans { lies_inside(@labeled.outline.parts, span, named) }
+          every span in spans { lies_inside(@labeled.outline.parts, span, named) }
         }
 
-        found = @read_item(kind, item, search)
-        if found is :one(span) {
-          meaning.spans.push(span)
-          continue
-        }
+        meaning = @read_item(kind, item, search, () => {
+          Quote { words: item.alone(kind, outer), is_first: is_first and done == 0 }
+        })
 
-        quote = Quote { words: item.alone(kind, outer), is_first: is_first and done == 0 }
-        if found is :nothing { fail :no_match(quote) }
-        if meaning.doubt is none { meaning.doubt = quote }
+        match take meaning {
+          :one(span) => spans.push(span)
+          :nothing(quote) => return :nothing(quote)
+          :several(quote) => if first_doubt is none { first_doubt = quote }
+        }
       }
 
-      meaning
+      if first_doubt is some(quote) { :several(quote) } else { :one(spans) }
     }
   }
 }
@@ -183,9 +192,14 @@ fn References.search_in(self, outer: Text?, here: Size?) -> Search fails Referen
   if chain == @labeled.scheme.document { :within(none) } else { :within(@locate(chain, here)) }
 }
 
-type ItemMeaning = one(Span) | nothing | several
-
-fn References.read_item(self, kind: Str, item: Item, search: Search) -> ItemMeaning {
+// `quoted` writes the item out, which is only worth doing if it's at fault.
+fn References.read_item(
+  self,
+  kind: Str,
+  item: Item,
+  search: Search,
+  quoted: fn() -> Quote,
+) -> ListMeaning<Span> {
   require @has_place(search.place())
 
   // It starts at the one part that its first label would mean alone.
@@ -206,8 +220,8 @@ fn References.read_item(self, kind: Str, item: Item, search: Search) -> ItemMean
   }
 
   firsts = @follow(kind, item.first, search)
-  if firsts.size > 1 { return :several }
-  [first] = firsts else return :nothing
+  if firsts.size > 1 { return :several(quoted()) }
+  [first] = firsts else return :nothing(quoted())
   prove every outer: Size {
     if search == :within(outer) {
       first != outer and encloses(@labeled.outline.parts, outer, first)
@@ -221,17 +235,17 @@ fn References.read_item(self, kind: Str, item: Item, search: Search) -> ItemMean
   series = @part(first).series
   var lasts = @named(@home(first), label).filter(at => @part(at).series == series)
   if lasts.is_empty() { lasts = @follow(kind, label, search) }
-  if lasts.size > 1 { return :several }
-  [last] = lasts else return :nothing
+  if lasts.size > 1 { return :several(quoted()) }
+  [last] = lasts else return :nothing(quoted())
 
   if search is :within(some(outer)) {
     // A series may run on past the part that follows "of", but a range can't.
-    if last > @ends[outer] { return :nothing }
+    if last > @ends[outer] { return :nothing(quoted()) }
     prove every at in first..=last { encloses(@labeled.outline.parts, outer, at) } by {
       encloses_all_between(@labeled.outline, outer, at, @ends[outer])
     }
   }
 
   is_range = first < last and @part(last).series == series and @part(last).kind == @part(first).kind
-  if is_range { :one(Span { first, last }) } else { :nothing }
+  if is_range { :one(Span { first, last }) } else { :nothing(quoted()) }
 }

@@ -36,12 +36,12 @@ fn References.begin_sentence_with_list(
 ) -> Text {
   require @has_place(here)
 
-  claim if (@locate_all(old list, here) succeeds) and @locate_all(old list, here) == targets {
+  claim if @locate_all(old list, here) is :one(found) and found == targets {
     is_opening(@labeled, (old list).bytes, result.bytes)
   }
 
   opening = capital.added(list) else return list
-  meant = @locate_all_in_sentence(opening, here) catch _ { return list }
+  :one(meant) = @locate_all_in_sentence(opening, here) else return list
   if meant == targets { opening } else { list }
 }
 
@@ -88,44 +88,43 @@ fn References.locate_in_sentence(self, reference: Str, here: Size?) -> Size fail
 fn References.is_another_list(self, reference: Str, at: Size, here: Size?) -> Bool {
   require @has_place(here)
 
-  listed = @locate_all(reference, here) catch e { return e is not :no_match(_) }
-  listed != [at]
+  match @locate_all(reference, here) {
+    :one(listed) => listed != [at]
+    :nothing(_) => false
+    :several(_) => true
+  }
 }
 
 // Returns the parts that a list means at a place, where it may begin a sentence.
-fn References.locate_all_in_sentence(self, reference: Str, here: Size?) -> List<Size>
-    fails ReferenceError {
+fn References.locate_all_in_sentence(self, reference: Str, here: Size?) -> ListMeaning<List<Size>> {
   require @has_place(here)
 
-  @locate_all(reference, here) catch as_written {
-    :no_match(written) = as_written else fail as_written.error(reference)
-    lowered = capital.removed(reference) else fail as_written.error(reference)
+  as_written = @locate_all(reference, here)
+  :nothing(written_quote) = as_written else return as_written
+  lowered = capital.removed(reference) else return as_written
 
-    @locate_all_lowered(lowered, here) catch refusal {
-      :no_match(quote) = refusal else fail refusal.error(reference)
-      chosen = quotes.choose(@labeled.scheme, reference, written, quote)
-      fail Refusal.no_match(chosen).error(reference)
-    }
-  }
+  as_lowered = @locate_all_lowered(lowered, here)
+  :nothing(lowered_quote) = as_lowered else return as_lowered
+  :nothing(quotes.choose(@labeled.scheme, reference, written_quote, lowered_quote))
 }
 
 // Does what `locate_all` does, for a text whose capital has been taken off. So neither as a single
 // reference nor as a list may it begin with a name whose capital is barred.
-fn References.locate_all_lowered(self, lowered: Str, here: Size?) -> List<Size> fails Refusal {
+fn References.locate_all_lowered(self, lowered: Str, here: Size?) -> ListMeaning<List<Size>> {
   require @has_place(here)
 
   claim if meaning_of(@labeled, lowered.bytes, here) is :one(at)
       and not begins_with_barred_kind(@labeled.scheme, lowered) {
-    succeeds and result == [at]
+    result == :one([at])
   }
 
-  claim if succeeds {
-    is_rising(result) and every at in result { at < @bases.size }
+  claim if result is :one(found) {
+    is_rising(found) and every at in found { at < @bases.size }
   }
 
   scheme = @labeled.scheme
   single: Size? = @locate(lowered, here) catch _ { none }
-  if single is some(at) and not begins_with_barred_kind(scheme, lowered) { return [at] }
+  if single is some(at) and not begins_with_barred_kind(scheme, lowered) { return :one([at]) }
 
   var heads = list_grammar.heads_at(scheme, lowered, 0)
   heads.retain(head => not is_barred_name(scheme, head.name))
