@@ -66,7 +66,8 @@ fn References.locate_all(self, reference: Str, here: Size?) -> ListMeaning<List<
   @read_list(reference, list_grammar.heads_at(@labeled.scheme, reference, 0), here)
 }
 
-// Returns the parts that a text means as a list that begins with one of these heads.
+// Returns the parts that a text means as a list that begins with one of these heads. Odd names may
+// let it be divided in several ways, and in just one of those every item has to have a meaning.
 fn References.read_list(self, list: Str, heads: [Head], here: Size?) -> ListMeaning<List<Size>> {
   require @has_place(here)
 
@@ -74,39 +75,34 @@ fn References.read_list(self, list: Str, heads: [Head], here: Size?) -> ListMean
     return :nothing(Quote { words: unreadable.words, is_first: unreadable.start == 0 })
   }
 
-  match take @only_reading(list, stretches, here) {
-    :one(spans) => :one(@covered(spans))
-    :nothing(quote) => :nothing(quote)
-    :several(quote) => :several(quote)
-  }
+  readings = @read_groups(list, stretches, here) catch quote { return :nothing(quote) }
+  groups = only_way_through(readings) else return :several(Quote.whole(list))
+  @combined(groups)
 }
 
-// Returns the spans of the one way to divide a list in which every item has a meaning.
-fn References.only_reading(
-  self,
-  reference: Str,
-  stretches: [Stretch],
-  here: Size?,
-) -> ListMeaning<List<Span>> {
+// Reads each group that a reader can get to, from the list's start, through groups that have a
+// meaning. Readings are kept by where their next group starts, or under none if they reach the end.
+// It fails if none does.
+fn References.read_groups(self, list: Str, stretches: [Stretch], here: Size?) -> Map<Size?, Reading>
+    fails Quote {
   require @has_place(here)
   proved require every stretch in stretches { stretch.is_sound() }
 
-  claim if result is :one(spans) { are_parts(@labeled.outline.parts, spans) }
+  claim if succeeds {
+    every _, reading in result { are_known(@labeled.outline.parts, reading.meaning) }
+  }
 
-  whole = Quote { words: reference, is_first: true }
-
-  // Readings are kept by where their next group starts, or under none if they reach the end.
-  var readings = Map<Size?, Reading>(), failure = whole
+  var readings = Map<Size?, Reading>(), furthest_fault = Quote.whole(list)
   for stretch in stretches {
-    invariant every next, reading in readings {
-      (reading.meaning is not :one(spans) or are_parts(@labeled.outline.parts, spans))
-        and if next is some(end) { reading.start < end }
-    }
+    invariant every _, reading in readings { are_known(@labeled.outline.parts, reading.meaning) }
 
     if stretch.start > 0 and not readings.has(stretch.start) { continue }
     meaning = @read_group(stretch.group, here, is_first: stretch.start == 0)
+
+    // Stretches come in the order of their starts, so the last fault is as far as any reader got.
+    // An earlier one may only show that the list was divided in the wrong place.
     if meaning is :nothing(quote) {
-      failure = quote
+      furthest_fault = quote
       continue
     }
 
@@ -114,18 +110,50 @@ fn References.only_reading(
     readings[stretch.next] = Reading { meaning, start: stretch.start, has_rival }
   }
 
-  if not readings.has(none) { return :nothing(failure) }
-  var spans = List<Span>(), doubt: Quote? = none, place: Size? = none
-  while readings.get(place) is some(reading) {
-    decreases if place is some(end) { Int(end) } else { Int.max_value() }
+  if not readings.has(none) { fail furthest_fault }
+  readings
+}
 
-    if reading.has_rival { return :several(whole) }
-    if reading.meaning is :one(more) { spans.extend(more) }
-    if reading.meaning is :several(quote) { doubt = quote }
-    place = reading.start
+// Returns what each group means, from the first to the last, or none if more than one way leads to
+// the end of the list. It walks back from there, and stops at the start, where no reading ends.
+fn only_way_through(take readings: Map<Size?, Reading>) -> List<ListMeaning<List<Span>>>? {
+  claim if result is some(groups) {
+    every group in groups {
+      any _, reading in old readings { reading.meaning == group }
+    }
   }
 
-  if doubt is some(quote) { :several(quote) } else { :one(spans) }
+  var groups = List<ListMeaning<List<Span>>>(), place: Size? = none
+  while readings.swap_remove(place) is some(reading) {
+    if reading.has_rival { return none }
+    place = reading.start
+    groups.push(reading.meaning)
+  }
+
+  groups.reverse()
+  groups
+}
+
+// Returns all the parts that these groups mean, or else the fault of the first that's in doubt.
+fn References.combined(self, groups: [ListMeaning<List<Span>>]) -> ListMeaning<List<Size>> {
+  proved require every group in groups { are_known(@labeled.outline.parts, group) }
+
+  var spans = List<Span>()
+  for group in groups {
+    invariant are_parts(@labeled.outline.parts, spans)
+
+    match group {
+      :one(more) => spans.extend(more)
+      :nothing(quote) => return :nothing(quote)
+      :several(quote) => return :several(quote)
+    }
+  }
+
+  :one(@covered(spans))
+}
+
+spec fn are_known(parts: [Part], meaning: ListMeaning<List<Span>>) -> Bool {
+  meaning is not :one(spans) or are_parts(parts, spans)
 }
 
 // Blames the first item that has no meaning, or else the first that has several.

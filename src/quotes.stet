@@ -7,6 +7,8 @@ import ./scheme { Scheme }
 // The words at fault, and whether the list begins with that item. A later one may look the same.
 pub data Quote { words: Text, is_first: Bool }
 
+pub fn Quote.whole(list: Str) -> Quote { Quote { words: list, is_first: true } }
+
 // A first item that's quoted just as it stands has the list's capital, even if it was read without.
 pub fn Quote.spelled_as_in(self, list: Str) -> Text {
   if @is_first and capital.added(@words) is some(opening) and list.starts_with(opening) {

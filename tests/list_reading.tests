@@ -107,6 +107,14 @@ test "or else the first that has several" {
   expect sample_contract().resolve_all("clauses 2 and 1(a)") fails :ambiguous("clause 1(a)")
 }
 
+test "of several groups in doubt the first is quoted, unless a later one has no meaning" {
+  manual = manual_with_appendices()
+  expect manual.resolve_all("section 1.1, chapter 1 and sections 1.1 to 1.3") fails :ambiguous(
+    "section 1.1"
+  )
+  expect manual.resolve_all("section 1.1 and chapter 2") fails :no_match("chapter 2")
+}
+
 test "words that are no item are quoted before an item that has no meaning" {
   numbers = two_clauses_and_a_schedule()
   expect numbers.resolve_all("clause 9 and Shedule 1") fails :no_match("Shedule 1")
