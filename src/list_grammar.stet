@@ -136,6 +136,9 @@ pub fn heads_at(scheme: Scheme, text: Str, start: Size) -> List<Head> {
   from scheme
 
   claim if start == 0 and result.size > 0 { could_begin_list(scheme, text) }
+  claim every head in result {
+    if start == 0 and head.name is some(name) { text.bytes.starts_with(name.bytes + [' ']) }
+  }
 
   var heads = List<Head>()
   for kind, plural in scheme.plurals {

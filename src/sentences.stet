@@ -122,7 +122,14 @@ fn References.locate_all_lowered(self, lowered: Str, here: Size?) -> ListMeaning
     is_rising(found) and every at in found { at < @bases.size }
   }
 
+  // Nothing is barred unless the capital spells a name.
+  claim if capital.with_capital(lowered.bytes) is some(opening)
+      and not begins_with_name(@labeled.scheme, opening) {
+    result == @locate_all(lowered, here)
+  }
+
   scheme = @labeled.scheme
+  proof barred_name_spells_another(scheme, lowered.bytes)
   single: Size? = @locate(lowered, here) catch _ { none }
   if single is some(at) and not begins_with_barred_kind(scheme, lowered) { return :one([at]) }
 

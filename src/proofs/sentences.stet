@@ -68,6 +68,15 @@ proof fn chain_begins_with_its_kind(labeled: Labeled, chain: [u8], search: Searc
   }
 }
 
+// If a text begins with a barred name, then with its capital it begins with another name.
+proof fn barred_name_spells_another(scheme: Scheme, text: [u8]) {
+  claim every name: Text {
+    if text.starts_with(name.bytes + [' ']) and scheme.is_barred(name.bytes) {
+      capital.with_capital(text) is some(opening) and begins_with_name(scheme, opening)
+    }
+  }
+}
+
 // As it's written, such a text can only fail. If it fails as ambiguous, that's for a later phrase.
 proof fn capital_alone_means_nothing(labeled: Labeled, text: [u8], here: Size?) {
   claim if capital.without_capital(text) is some(lowered)
