@@ -1,20 +1,8 @@
-import numbering { Conjunction, Counter, NoTargets, Numbering, Row, Scheme }
+import numbering { Counter, NoTargets, Numbering, Row, Scheme }
+import ./answers { worded }
 import ./samples {
   manual_with_appendices, manual_with_steps, paper, rows, terms, terms_rows, terms_scheme,
   two_of_each,
-}
-
-// Words a list of the ids in `targets`, and checks that it reads back as them.
-fn worded(
-  numbers: Numbering,
-  targets: Str,
-  from: Str? = none,
-  conjunction: Conjunction = :all_of,
-) -> Text {
-  ids = targets.words().map(id => "{id}")
-  reference = numbers.cite_all(ids, from, conjunction)
-  expect numbers.resolve_all(reference, from) == numbers.labels().keys().filter(id => ids.has(id))
-  reference
 }
 
 test "three or more in a row make a range, and items go in reading order" {

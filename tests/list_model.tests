@@ -3,6 +3,7 @@
 
 import numbering { Conjunction, Counter, Numbering, Row, Scheme }
 import random { Rng }
+import ./answers { all_resolved }
 import ./model { Model, capitalized, random_counters }
 import ./reader { dotted }
 
@@ -228,17 +229,7 @@ pub fn Desk.expected(self, text: Str, barred: [Text] = []) -> Text {
   }
 }
 
-fn Desk.actual(self, text: Str) -> Text {
-  ids = @numbers.resolve_all(text, @from) catch e {
-    return match e {
-      :no_match(_) => "no match"
-      :ambiguous(_) => "ambiguous"
-      else => "{e}"
-    }
-  }
-
-  ids.join(" ")
-}
+fn Desk.actual(self, text: Str) -> Text { all_resolved(@numbers, text, @from) }
 
 fn Desk.listed(self, nodes: [Int]) -> Text {
   @model.parts().filter(at => nodes.has(at)).map(at => @id(at)).join(" ")

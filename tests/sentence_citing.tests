@@ -1,22 +1,14 @@
 import numbering { Conjunction, NoTargets, Numbering }
+import ./answers { worded }
 import ./samples { exam, manual_with_symbols, parts_of_two_sorts, terms, two_of_each }
 
-// Begins a sentence with the ids in `targets`, and checks that it reads back as them.
 fn opening(
   numbers: Numbering,
   targets: Str,
   from: Str? = none,
   conjunction: Conjunction = :all_of,
 ) -> Text {
-  ids = targets.words().map(id => "{id}")
-  reference = numbers.cite_all(ids, from, conjunction, begins_sentence: true)
-  expect numbers.resolve_all(reference, from) == numbers.labels().keys().filter(id => ids.has(id))
-  if ids is [id] {
-    expect numbers.cite(id, from, begins_sentence: true) == reference
-    expect numbers.resolve(reference, from) == id
-  }
-
-  reference
+  worded(numbers, targets, from, conjunction, begins_sentence: true)
 }
 
 test "a reference that begins a sentence has a capital, which never touches a label" {

@@ -3,8 +3,9 @@
 // To read a text just as it's written, the model asks a twin of the document that has no capitals
 // at all, since each is spelled another way there: "Part" is "^part".
 
-import numbering { Conjunction, Counter, Numbering, ReferenceError, Row, Scheme }
+import numbering { Conjunction, Counter, Numbering, Row, Scheme }
 import random { Rng }
+import ./answers { all_resolved, resolved }
 import ./list_model { Desk, first_kind, runs_of }
 import ./model { Model, capitalized }
 
@@ -61,34 +62,18 @@ fn never_capitalized(counters: [Counter]) -> List<Text> {
   })
 }
 
-fn verdict(failure: ReferenceError) -> Text {
-  match failure {
-    :no_match(_) => "no match"
-    :ambiguous(_) => "ambiguous"
-    else => "{failure}"
-  }
-}
-
-fn one(numbers: Numbering, text: Str, from: Str?) -> Text {
-  numbers.resolve(text, from) catch e { verdict(e) }
-}
-
-fn all(numbers: Numbering, text: Str, from: Str?) -> Text {
-  numbers.resolve_all(text, from).join(" ") catch e { verdict(e) }
-}
-
 fn lowered(text: Str) -> Text { text[..1].lower_ascii() + text[1..] }
 
 fn Twins.expected_all(self, text: Str) -> Text {
-  as_written = all(@twin.numbers, respelled(text), @from)
+  as_written = all_resolved(@twin.numbers, respelled(text), @from)
   if as_written != "no match" { return as_written }
   @twin.expected(respelled(lowered(text)), @barred)
 }
 
 fn Twins.expected_one(self, text: Str) -> Text {
-  as_written = one(@twin.numbers, respelled(text), @from)
+  as_written = resolved(@twin.numbers, respelled(text), @from)
   if as_written != "no match" or @barred.has(first_kind(lowered(text))) { return as_written }
-  meant = one(@twin.numbers, respelled(lowered(text)), @from)
+  meant = resolved(@twin.numbers, respelled(lowered(text)), @from)
   if meant == "ambiguous" or meant == @expected_all(text) { meant } else { "no match" }
 }
 
@@ -120,7 +105,7 @@ test "a reference gets its capital unless that would be misread, and reads back"
 
     opening = both.numbers.cite_all(targets, both.from, conjunction, begins_sentence: true)
     expect opening == if meant == wanted { capitalized(plain) } else { plain }
-    expect all(both.numbers, opening, both.from) == wanted
+    expect all_resolved(both.numbers, opening, both.from) == wanted
   }
 }
 
@@ -139,8 +124,8 @@ test "a text with stray capitals is read, or refused, just as the model would" (
     })
 
     for text in [words.join(" "), capitalized(words.join(" "))] {
-      expect one(both.numbers, text, both.from) == both.expected_one(text)
-      expect all(both.numbers, text, both.from) == both.expected_all(text)
+      expect resolved(both.numbers, text, both.from) == both.expected_one(text)
+      expect all_resolved(both.numbers, text, both.from) == both.expected_all(text)
     }
   }
 }
