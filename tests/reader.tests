@@ -138,6 +138,20 @@ fn Model.printed(self, numbers: Numbering) -> List<Text> {
   @rows.map(row => numbers.short_label(row.id) else "")
 }
 
+// A test that calls this runs on both sorts of document. It also gets the package's numbering, and
+// what that prints beside each node.
+fn each_hard_document(edit rng: Rng) -> (Model, Numbering, List<Text>) {
+  model = if each(false, true) { dotted(edit rng) } else { confusing(edit rng) }
+  numbers = model.numbered()
+  (model, numbers, model.printed(numbers))
+}
+
+// Where a reference stands, as a position and as an id. Both are none outside every node.
+fn Model.some_place(self, edit rng: Rng) -> (Size?, Text?) {
+  here = Size.of(rng.below(@rows.size + 1) - 1)
+  (here, here.map(at => @rows[at].id))
+}
+
 // A reference as a careless author might write it, which names a node and some of those around it.
 fn Model.careless(self, printed: [Text], target: Int, edit rng: Rng) -> List<Text> {
   var phrases = List<Text>(), brackets = ""
@@ -174,14 +188,11 @@ fn Model.read(self, printed: [Text], phrases: [Text], here: Int?, is_strict: Boo
 
 test "a careless reference is resolved, or refused, just as a reader would" (seed: u64) {
   var rng = random.new(seed)
-  model = if each(false, true) { dotted(edit rng) } else { confusing(edit rng) }
-  numbers = model.numbered()
-  printed = model.printed(numbers)
+  (model, numbers, printed) = each_hard_document(edit rng)
   for target in model.parts() {
     for _ in 0..8 {
       phrases = model.careless(printed, target, edit rng)
-      here = Size.of(rng.below(model.rows.size + 1) - 1)
-      from: Str? = if here is some(at) { model.rows[at].id } else { none }
+      (here, from) = model.some_place(edit rng)
       expected = model.read(printed, phrases, here) catch e { "refused: {e}" }
       expect (numbers.resolve(phrases.join(" of "), from) catch e { "refused: {e}" }) == expected
     }
@@ -190,14 +201,11 @@ test "a careless reference is resolved, or refused, just as a reader would" (see
 
 test "a reference that a strict reader understands resolves to the same node" (seed: u64) {
   var rng = random.new(seed)
-  model = if each(false, true) { dotted(edit rng) } else { confusing(edit rng) }
-  numbers = model.numbered()
-  printed = model.printed(numbers)
+  (model, numbers, printed) = each_hard_document(edit rng)
   for target in model.parts() {
     for _ in 0..4 {
       phrases = model.careless(printed, target, edit rng)
-      here = Size.of(rng.below(model.rows.size + 1) - 1)
-      from: Str? = if here is some(at) { model.rows[at].id } else { none }
+      (here, from) = model.some_place(edit rng)
       meant = model.read(printed, phrases, here, is_strict: true) catch _ { continue }
       expect numbers.resolve(phrases.join(" of "), from) == meant
     }
@@ -218,13 +226,10 @@ fn Model.is_clear(self, printed: [Text], phrases: [Text], here: Int?) -> Bool {
 
 test "no phrase can be left out without changing or blurring the one before it" (seed: u64) {
   var rng = random.new(seed)
-  model = if each(false, true) { dotted(edit rng) } else { confusing(edit rng) }
-  numbers = model.numbered()
-  printed = model.printed(numbers)
+  (model, numbers, printed) = each_hard_document(edit rng)
   for target in model.parts() {
     for _ in 0..4 {
-      here = Size.of(rng.below(model.rows.size + 1) - 1)
-      from: Str? = if here is some(at) { model.rows[at].id } else { none }
+      (here, from) = model.some_place(edit rng)
       phrases = phrases_of(numbers.cite(model.rows[target].id, from))
       expect model.read(printed, phrases, here) == model.rows[target].id
       for at, phrase in phrases {
@@ -248,9 +253,7 @@ fn Model.stems(self, at: Int) -> List<Int> {
 
 test "\"of\" names where a label starts, or else the outermost stem that settles it" (seed: u64) {
   var rng = random.new(seed)
-  model = if each(false, true) { dotted(edit rng) } else { confusing(edit rng) }
-  numbers = model.numbered()
-  printed = model.printed(numbers)
+  (model, numbers, printed) = each_hard_document(edit rng)
   for target in model.parts().filter(at => model.counter(at)?.form != :bracketed) {
     phrase = "{model.rows[target].kind} {printed[target]}"
     home = model.home(target).map(at => numbers.cite(model.rows[at].id)) else "this document"
