@@ -1,7 +1,7 @@
 import numbering { Counter, Numbering, Scheme }
 import ./samples {
-  contract, contract_in_parts, manual_with_appendix, manual_with_inner_appendix, manual_with_steps,
-  rows, sample_contract, sample_manual,
+  contract, contract_in_parts, manual_with_deep_sections, manual_with_inner_appendix,
+  manual_with_steps, rows, sample_contract, sample_manual,
 }
 
 test "the nearer the target, the shorter the reference" {
@@ -50,7 +50,7 @@ test "a scope that a dotted label already names isn't named again" {
 }
 
 test "a dotted label is followed by the outermost node that settles it" {
-  numbers = manual_with_appendix()
+  numbers = manual_with_deep_sections()
   expect numbers.cite("threads", from: "care") == "section 1.1.1.1 of appendix 1"
   expect numbers.cite("weights", from: "care") == "section 1.2"
   expect numbers.cite("bolts", from: "sizes") == "section 1.1.1 of this appendix"

@@ -1,8 +1,8 @@
 import numbering { Counter, NoTargets, Numbering, Row, Scheme }
 import ./answers { worded }
 import ./samples {
-  manual_with_appendices, manual_with_steps, paper, rows, terms, terms_rows, terms_scheme,
-  two_of_each,
+  manual_with_steps, manual_with_two_appendices, rows, terms, terms_rows, terms_scheme,
+  theorems_and_lemmas, two_of_each,
 }
 
 test "three or more in a row make a range, and items go in reading order" {
@@ -79,8 +79,8 @@ test "a range doesn't take in a new clause" {
 }
 
 test "another kind on the same counter breaks a range" {
-  expect worded(paper(), "1 3 5") == "Theorems 1, 3 and 5"
-  expect worded(paper(), "1 2 3") == "Theorem 1, Lemma 2 and Theorem 3"
+  expect worded(theorems_and_lemmas(), "1 3 5") == "Theorems 1, 3 and 5"
+  expect worded(theorems_and_lemmas(), "1 2 3") == "Theorem 1, Lemma 2 and Theorem 3"
 }
 
 test "a node in another scope doesn't break a range, and isn't in it" {
@@ -95,7 +95,7 @@ test "a node in another scope doesn't break a range, and isn't in it" {
 }
 
 test "a scheme may give its own plural" {
-  manual = manual_with_appendices()
+  manual = manual_with_two_appendices()
   expect worded(manual, "tables index") == "appendices 1 and 2"
   expect worded(manual, "tools spares fuses") == "sections 1.1 to 1.3 of chapter 1"
 }

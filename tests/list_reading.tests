@@ -1,6 +1,7 @@
 import numbering { Counter, Numbering, Scheme }
 import ./samples {
-  contract, manual_with_appendices, paper, rows, sample_contract, terms, two_of_each,
+  contract, manual_with_two_appendices, rows, sample_contract, terms, theorems_and_lemmas,
+  two_of_each,
 }
 
 test "a list means its nodes in reading order, each once" {
@@ -40,9 +41,10 @@ test "a range ends with a short label, or with any other" {
 }
 
 test "a range covers only its own kind" {
-  expect paper().resolve_all("Theorems 1 to 5") == ["1", "3", "5"]
-  expect paper().resolve_all("Theorems 1 to 5 and Lemmas 2 to 4") == ["1", "2", "3", "4", "5"]
-  expect paper().resolve_all("Theorems 1 to 4") fails :no_match("Theorem 1 to 4")
+  expect theorems_and_lemmas().resolve_all("Theorems 1 to 5") == ["1", "3", "5"]
+  expect theorems_and_lemmas().resolve_all("Theorems 1 to 5 and Lemmas 2 to 4")
+    == ["1", "2", "3", "4", "5"]
+  expect theorems_and_lemmas().resolve_all("Theorems 1 to 4") fails :no_match("Theorem 1 to 4")
 }
 
 // Clauses run on through Parts.
@@ -98,7 +100,7 @@ test "a failure quotes the first item that has no meaning" {
 }
 
 test "or else the first that has several" {
-  manual = manual_with_appendices()
+  manual = manual_with_two_appendices()
   expect manual.resolve_all("sections 1.1 and 1.3") fails :ambiguous("section 1.1")
   expect manual.resolve_all("chapter 1 and sections 1.1 to 1.3") fails :ambiguous(
     "section 1.1 to 1.3"
@@ -108,7 +110,7 @@ test "or else the first that has several" {
 }
 
 test "of several groups in doubt the first is quoted, unless a later one has no meaning" {
-  manual = manual_with_appendices()
+  manual = manual_with_two_appendices()
   expect manual.resolve_all("section 1.1, chapter 1 and sections 1.1 to 1.3") fails :ambiguous(
     "section 1.1"
   )

@@ -1,6 +1,6 @@
 import numbering { Counter, Numbering, Scheme }
 import ./samples {
-  contract_in_parts, manual_with_appendix, manual_with_inner_appendix, rows, sample_contract,
+  contract_in_parts, manual_with_deep_sections, manual_with_inner_appendix, rows, sample_contract,
   sample_manual,
 }
 
@@ -50,7 +50,7 @@ test "\"of\" has to name a node around the target, and none beyond where its lab
 }
 
 test "\"of\" may name any node that a dotted label is built on" {
-  numbers = manual_with_appendix()
+  numbers = manual_with_deep_sections()
   expect numbers.resolve("section 1.1.1 of appendix 1", from: "care") == "bolts"
   expect numbers.resolve("section 1.1.1 of section 1.1 of appendix 1", from: "care") == "bolts"
   expect numbers.resolve("section 1.1.1.1 of section 1.1 of appendix 1", from: "care") == "threads"

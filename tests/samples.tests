@@ -133,7 +133,7 @@ pub fn contract_in_parts() -> Numbering {
 }
 
 // Chapter 1 and appendix 1 both have sections 1.1, 1.1.1 and 1.1.1.1.
-pub fn manual_with_appendix() -> Numbering {
+pub fn manual_with_deep_sections() -> Numbering {
   Numbering.of_rows(
     manual(),
     rows("""
@@ -231,7 +231,7 @@ pub fn terms_rows() -> List<Row> {
 pub fn terms() -> Numbering { Numbering.of_rows(terms_scheme(), terms_rows()) }
 
 // Theorems and Lemmas share a counter.
-pub fn paper() -> Numbering {
+pub fn theorems_and_lemmas() -> Numbering {
   Numbering.of_rows(
     Scheme([Counter { kinds: ["Theorem", "Lemma"] }]),
     rows("""
@@ -244,8 +244,8 @@ pub fn paper() -> Numbering {
   )
 }
 
-// Chapter 1 and appendix 1 both have a section 1.1.
-pub fn manual_with_appendices() -> Numbering {
+// Chapter 1 and appendix 1 both have a section 1.1, and the scheme gives the plural "appendices".
+pub fn manual_with_two_appendices() -> Numbering {
   counters = [
     Counter { kinds: ["chapter"] },
     Counter { kinds: ["appendix"] },

@@ -1,7 +1,7 @@
 import numbering { Counter, Numbering, Scheme }
 import ./samples {
-  exam, manual_with_appendices, manual_with_symbols, parts_of_two_sorts, rows, terms, terms_scheme,
-  two_of_each,
+  exam, manual_with_symbols, manual_with_two_appendices, parts_of_two_sorts, rows, terms,
+  terms_scheme, two_of_each,
 }
 
 test "a reference may begin with a capital" {
@@ -71,7 +71,7 @@ test "a failure keeps the capital only if the first item is the one at fault" {
 
 test "a doubt about the first item doesn't seem to blame a later one" {
   reference = "Section 1.1, or section 1.1 or 1.2 of chapter 1"
-  expect manual_with_appendices().resolve_all(reference) fails :ambiguous("Section 1.1")
+  expect manual_with_two_appendices().resolve_all(reference) fails :ambiguous("Section 1.1")
 }
 
 test "a good first item isn't blamed because its capital spells another kind" {
@@ -86,7 +86,7 @@ test "a good first item isn't blamed because its capital spells another kind" {
 }
 
 test "a capital doesn't settle a doubt" {
-  manual = manual_with_appendices()
+  manual = manual_with_two_appendices()
   expect manual.resolve("Section 1.1") fails :ambiguous("Section 1.1")
   expect manual.resolve_all("Section 1.1") fails :ambiguous("Section 1.1")
   expect manual.resolve_all("Sections 1.1 and 1.3") fails :ambiguous("section 1.1")
