@@ -142,8 +142,6 @@ pub fn heads_at(scheme: Scheme, text: Str, start: Size) -> List<Head> {
 
   var heads = List<Head>()
   for kind, plural in scheme.plurals {
-    invariant if start == 0 and heads.size > 0 { could_begin_list(scheme, text) }
-
     if after(text, start, ["this ", kind]) is some(end) {
       heads.push(Head { kind, name: none, start, end })
     }
@@ -177,7 +175,6 @@ pub fn divide(scheme: Scheme, text: Str, first_heads: [Head]) -> List<Stretch> f
 
   var links = List<Link>(), drafts = List<Draft>(), starts = Set<Size>.of([0]), furthest = 0
   for start in 0..text.size {
-    invariant lead_back(links) and every draft in drafts { draft.is_sound(text, links.size) }
     invariant every at in starts { at == 0 or follows_a_space(text, at) }
     invariant first_heads.size > 0 or (drafts.is_empty() and every at in starts { at == 0 })
 

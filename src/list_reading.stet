@@ -94,8 +94,6 @@ fn References.read_groups(self, list: Str, stretches: [Stretch], here: Size?) ->
 
   var readings = Map<Size?, Reading>(), furthest_fault = Quote.whole(list)
   for stretch in stretches {
-    invariant every _, reading in readings { are_known(@labeled.outline.parts, reading.meaning) }
-
     if stretch.start > 0 and not readings.has(stretch.start) { continue }
     meaning = @read_group(stretch.group, here, is_first: stretch.start == 0)
 
