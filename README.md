@@ -66,6 +66,8 @@ Each part of a document is a *node*, which has an id and a *kind* such as "claus
 A call fails with a `SchemeError`, an `OutlineError`, a `FrozenError`, a `ReferenceError` or `NoTargets`, and each prints as a sentence.
 
 ## Counters
+A scheme has a counter for each *series* of numbers, such as the clauses or the figures.
+
 | Field | Meaning |
 |-|-|
 | `kinds` | The kinds of node that advance it. Theorems and lemmas can share one. References call a node by its kind. |
@@ -194,7 +196,7 @@ These are tested with examples, and some with random inputs of one sort:
 - A new node gets the suffix that's shown above, and a suffix may use every letter.
 - `Numbering` works on a tree type of your own, with its own `id`, `kind` and `children`.
 - A list's failure quotes the item at fault, and gives a sentence's capital to no item but the first. This is tried on random lists in one document too.
-- Each failure has the right sentence and details. Which case it is has been proved for `resolve`, and is tested for the other calls.
+- Each failure has the right sentence and details, and the calls other than `resolve` fail with the right case.
 
 ## Speed
 The script test/large.stet runs wide, crowded and deep documents of 100,000 nodes or more, dotted labels 2,000 deep, and lists of 100,000 items, in about three seconds altogether.
