@@ -99,6 +99,13 @@ fn References.is_another_list(self, reference: Str, at: Size, here: Size?) -> Bo
 fn References.locate_all_in_sentence(self, reference: Str, here: Size?) -> ListMeaning<List<Size>> {
   require @has_place(here)
 
+  // Unless its capital spells a name, a list means what it would without it.
+  claim if capital.removed(reference) is some(plain)
+      and not begins_with_name(@labeled.scheme, reference.bytes)
+      and @locate_all(plain, here) is :one(found) {
+    result == :one(found)
+  }
+
   as_written = @locate_all(reference, here)
   :nothing(written_quote) = as_written else return as_written
   lowered = capital.removed(reference) else return as_written
@@ -130,12 +137,17 @@ fn References.locate_all_lowered(self, lowered: Str, here: Size?) -> ListMeaning
 
   scheme = @labeled.scheme
   proof barred_name_spells_another(scheme, lowered.bytes)
-  single: Size? = @locate(lowered, here) catch _ { none }
-  if single is some(at) and not begins_with_barred_kind(scheme, lowered) { return :one([at]) }
+  heads = list_grammar.heads_at(scheme, lowered, 0)
+  allowed = heads.filter(head => not is_barred_name(scheme, head.name))
 
-  var heads = list_grammar.heads_at(scheme, lowered, 0)
-  heads.retain(head => not is_barred_name(scheme, head.name))
-  @read_list(lowered, heads, here)
+  // Finding a reference's first kind takes a pass over all of it, which is seldom needed.
+  single: Size? = @locate(lowered, here) catch _ { none }
+  if single is some(at)
+      and (allowed.size == heads.size or not begins_with_barred_kind(scheme, lowered)) {
+    return :one([at])
+  }
+
+  @read_list(lowered, allowed, here)
 }
 
 fn begins_with_barred_kind(scheme: Scheme, reference: Str) -> Bool {
